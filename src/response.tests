@@ -1,0 +1,40 @@
+fn measured(text: Str) -> List<Reading> { read_measured(Sheet(text)).readings }
+
+const low = Reading { frequency: 20, level: -1.5, phase: 10 }
+const high = Reading { frequency: 40.5, level: 0.25, phase: -20 }
+
+test "a sweep may go up or down" {
+  expect measured("20 -1.5 10\n40.5 0.25 -20") == [low, high]
+  expect measured("40.5 0.25 -20\n20 -1.5 10") == [low, high]
+}
+
+test "a reading at 0 Hz is left out" { expect measured("0 -9999 0\n20 -1.5 10") == [low] }
+
+test "extra digits are rounded, and phase is wrapped" {
+  expect measured("19.999999999999996 -1.50004 -710") == [low]
+}
+
+test "only a correction may leave out the phase, and then on every line" {
+  expect read_correction(Sheet("20 -1,5")).readings == [Reading { ..low, phase: 0 }]
+  expect read_correction(Sheet("20 -1,5 10")).readings == [low]
+  expect read_correction(Sheet("20 1\n30 1 0")) fails BadResponse.wrong_columns(2, :without_phase)
+  expect read_correction(Sheet("20 1 0\n30 1")) fails BadResponse.wrong_columns(2, :with_phase)
+  expect measured(each("20 1", "20 1 0 0")) fails BadResponse.wrong_columns(1, :with_phase)
+}
+
+test "readings that make no curve are refused" {
+  expect measured(each("", "Serial: 1", "0 0 0")) fails BadResponse.no_readings
+  expect measured("20 0 0\n20 1 0") fails BadResponse.out_of_order(2)
+  expect measured("20 0 0\n40 0 0\n10 0 0") fails BadResponse.out_of_order(3)
+  expect measured(
+    each("-20 0 0", "1e-9 0 0", "1e8 0 0", "1e300 0 0")
+  ) fails BadResponse.out_of_range(1, :frequency)
+  expect measured("20 1000.001 0") fails BadResponse.out_of_range(1, :level)
+  expect measured("20 0 1e300") fails BadResponse.out_of_range(1, :phase)
+}
+
+test "any reading is read back exactly, with either decimal mark" (reading: Reading) {
+  row = "{reading.frequency} {reading.level} {reading.phase}"
+  expect measured(row) == [reading]
+  expect measured(row.replace(".", ",")) == [reading]
+}

@@ -1,0 +1,88 @@
+// The layout that all the input files share: lines of text, and then rows of numbers.
+
+pub data Line { number: Int, text: Text }
+
+// `header` has the lines above the first row of numbers, and every comment, wherever it stands.
+pub data Sheet { header: List<Line> = [], body: List<Line> = [] }
+
+pub data Row { line: Int, numbers: List<F64> }
+
+pub table Fault | message: Str {
+  not_numbers   | "expected a row of numbers"
+  mixed_marks   | "both points and commas are used as decimal marks"
+}
+
+pub data BadRow { line: Int, fault: Fault }
+
+pub BadRow is Shown {
+  fn text(self) -> Text { "line {@line}: {@fault.message}" }
+}
+
+const comment_marks = ascii_set("*#;")
+
+// This can't fail, so that even a file with damaged rows says which microphone it's for.
+pub fn Sheet.new(contents: [u8]) -> Sheet {
+  var sheet = Sheet {}
+  for index, untrimmed in decode(contents).lines() {
+    line = Line { number: index + 1, text: untrimmed.trim() }
+    if line.text.is_empty() { continue }
+    if line.is_comment() or (sheet.body.is_empty() and split_cells(line.text) is none) {
+      sheet.header.push(line)
+    } else {
+      sheet.body.push(line)
+    }
+  }
+
+  sheet
+}
+
+pub fn Line.is_comment(self) -> Bool { @text.get(0) is some(first) and comment_marks.has(first) }
+pub fn Line.without_comment_marks(self) -> Str { @text[@text.skip(0, comment_marks)..].trim() }
+
+// A file has to keep to one decimal mark. Otherwise "1.000" among commas, which is a thousand in
+// Danish, would be read as one.
+pub fn Sheet.rows(self) -> List<Row> {
+  var rows = List<Row>(), has_points = false, has_commas = false
+  for line in @body {
+    cells = split_cells(line.text) else fail BadRow { line: line.number, fault: :not_numbers }
+    has_points = has_points or cells.has_points
+    has_commas = has_commas or cells.has_commas
+    if has_points and has_commas { fail BadRow { line: line.number, fault: :mixed_marks } }
+    rows.push(Row { line: line.number, numbers: cells.numbers })
+  }
+
+  rows
+}
+
+// Older rigs write Danish letters in Latin-1.
+fn decode(contents: [u8]) -> Text {
+  bytes = contents.strip_prefix("\u{feff}") else contents
+  if bytes.utf8() is some(text) { Text(text) } else { Text.from_latin1(bytes) }
+}
+
+// A row's numbers, and which decimal marks it shows that the file uses.
+data Cells { numbers: List<F64>, has_points: Bool, has_commas: Bool }
+
+// Commas only separate cells if the row makes no sense with them as decimal marks.
+fn split_cells(text: Str) -> Cells? {
+  cells = if text.has(';') { text.trim_suffix(";").split(';').list() } else { text.words().list() }
+  if parse_numbers(cells) is some(numbers) {
+    return Cells { numbers, has_points: text.has('.'), has_commas: text.has(',') }
+  }
+
+  Cells { numbers: try parse_numbers(text.split(',').list()), has_points: true, has_commas: false }
+}
+
+fn parse_numbers(cells: [Str]) -> List<F64>? {
+  if cells.size < 2 { return none }
+  var numbers = List<F64>()
+  for cell in cells { numbers.push(try parse_number(cell.trim())) }
+  numbers
+}
+
+fn parse_number(cell: Str) -> F64? {
+  // A comma at either end is a separator, as in "20, 1, 5".
+  if cell.starts_with(",") or cell.ends_with(",") { return none }
+  number = try cell.replace(",", ".").to_float()
+  if number.is_finite() { number } else { none }
+}
