@@ -1,0 +1,121 @@
+// Reads which microphone and rig a file is for, and whether it's already corrected.
+import unicode
+import ./sheet { Line, Sheet }
+
+// A serial number, or a rig's name. Compare names by their keys, which ignore case.
+pub type Name { pub readonly text: Text, pub readonly key: Text }
+
+pub fn Name.new(text: Str) -> Name { Name { text, key: unicode.name_key(text) } }
+
+pub table Field | label: Str {
+  serial        | "Serial"
+  rig           | "Rig"
+  corrected     | "Corrected"
+}
+
+table field_called(label: Str) -> Field? {
+  "serial" or "serial number" or "serial no" or "s/n" => :serial
+  "serienummer" or "serienr"         => :serial
+  "rig" or "test rig" or "målestand" => :rig
+  "corrected" or "already corrected" or "korrigeret" => :corrected
+  else                               => none
+}
+
+table yes_or_no(answer: Str) -> Bool? {
+  "yes" or "ja" or "true" or "1"  => true
+  "no" or "nej" or "false" or "0" => false
+  else                            => none
+}
+
+// The marks that can stand on a line by themselves.
+table bare_mark(line: Str) -> Bool? {
+  "corrected" or "already corrected" or "korrigeret" or "allerede korrigeret" => true
+  "uncorrected" or "not corrected" or "ukorrigeret" or "ikke korrigeret" => false
+  else => none
+}
+
+const correction_stems = ["correct", "korrig", "korrekt"]
+
+pub type BadHeader =
+  | missing(Field)
+  | unprintable(line: Int)
+  | contradiction(line: Int, field: Field)
+  | unclear_mark(line: Int)
+
+pub BadHeader is Shown {
+  fn text(self) -> Text {
+    match self {
+      :missing(field) => "there is no {field.label} line"
+      :unprintable(line) => "line {line}: the name has a tab or a control character in it"
+      :contradiction(line, field) => "line {line}: this contradicts an earlier {field.label} line"
+      :unclear_mark(line) => "line {line}: can't tell if the file is corrected; write 'Corrected: yes' or 'Corrected: no'"
+    }
+  }
+}
+
+pub fn required_name(sheet: Sheet, field: Field) -> Name {
+  optional_name(sheet, field) else fail BadHeader.missing(field)
+}
+
+pub fn optional_name(sheet: Sheet, field: Field) -> Name? {
+  var found: Name? = none
+  for line in sheet.header {
+    name = Name(value_of(line, field) else continue)
+    if name.key.is_empty() { continue }
+    if name.text.chars.any(c => c == '\t' or c.is_unsafe_to_print()) {
+      fail BadHeader.unprintable(line.number)
+    }
+
+    if found is none { found = name }
+    if found?.key != name.key { fail BadHeader.contradiction(line.number, field) }
+  }
+
+  found
+}
+
+pub fn is_corrected(sheet: Sheet) -> Bool {
+  var found: Bool? = none
+  for line in sheet.header {
+    mark = mark_on(line) else continue
+    if found == (not mark) { fail BadHeader.contradiction(line.number, :corrected) }
+    found = mark
+  }
+
+  if found is some(mark) { return mark }
+
+  // This may be a mark in words that we don't know, and a wrong guess would correct the file twice.
+  if sheet.header.first_where(mentions_correction) is some(line) {
+    fail BadHeader.unclear_mark(line.number)
+  }
+
+  false
+}
+
+fn mark_on(line: Line) -> Bool? {
+  text = line.without_comment_marks()
+
+  // "Corrected:" is a question that was left blank, and not a mark.
+  if not text.has(':') and not text.has('=') and bare_mark(as_label(text)) is some(mark) {
+    return mark
+  }
+
+  answer = try value_of(line, :corrected)
+  yes_or_no(as_label(answer)) else fail BadHeader.unclear_mark(line.number)
+}
+
+fn mentions_correction(line: Line) -> Bool {
+  text = line.text.lower_ascii()
+  correction_stems.any(stem => text.contains(stem))
+}
+
+const separators = ascii_set(":=;\t")
+const padding = ascii_set(":=;\t \"")
+
+fn value_of(line: Line, field: Field) -> Str? {
+  text = line.without_comment_marks().trim_chars(padding)
+  end = text.find_in(separators) else text.size
+  if field_called(as_label(text[..end])) != field { return none }
+  text[end..].trim_chars(padding)
+}
+
+fn as_label(text: Str) -> Text { unicode.name_key(text.trim_chars(padding).trim_suffix(".")) }

@@ -1,0 +1,54 @@
+fn serial_in(text: Str) -> Text { required_name(Sheet(text), :serial).text }
+fn mark_in(text: Str) -> Bool { is_corrected(Sheet(text)) }
+
+test "a name is found however its line is written" {
+  line = each(
+    "Serial: Æ-17/b",
+    "* SERIAL NUMBER = Æ-17/b",
+    "#Serienr.\tÆ-17/b",
+    "Serienummer;Æ-17/b;;",
+    "\"S/N: Æ-17/b\"",
+    "Serial\t: \"Æ-17/b\"",
+  )
+  expect serial_in("Date: 8 January\n{line}\n20 0 0") == "Æ-17/b"
+  expect required_name(Sheet("MÅLESTAND: Øst"), :rig).key == "øst"
+}
+
+test "a name that's missing or in doubt is refused" {
+  expect serial_in(each("", "Serial:", "Reference serial: 9")) fails BadHeader.missing(:serial)
+  expect serial_in("Serial: 1\nSerial: 2") fails BadHeader.contradiction(2, :serial)
+  expect serial_in(each("Serial: 1\t2", "Serial: 1\u{1b}[2J")) fails BadHeader.unprintable(1)
+  expect serial_in("Serial: a1\nSerial: A1") == "a1"
+}
+
+test "the corrected mark is found in English and Danish, and after the readings" {
+  expect mark_in(
+    each(
+      "Corrected: yes",
+      "korrigeret = JA",
+      "Corrected\t1",
+      "* Already corrected.",
+      "KORRIGERET",
+      "20 0 0\n# Corrected: true",
+    )
+  )
+  expect not mark_in(each("", "Serial: 1", "Corrected: no", "Korrigeret;nej", "# Not corrected"))
+}
+
+test "a mark that's in doubt is never taken for a no" {
+  line = each(
+    "Corrected:",
+    "Corrected: 2027-01-08",
+    "Corrected by Søren",
+    "Correction: applied",
+    "* Referencekorrektion er trukket fra",
+  )
+  expect mark_in(line) fails BadHeader.unclear_mark(1)
+  expect mark_in("Corrected: yes\nCorrected: no") fails BadHeader.contradiction(2, :corrected)
+  expect mark_in("Corrected: no\n* Corrected") fails BadHeader.contradiction(2, :corrected)
+}
+
+test "a clear mark settles what other lines say about corrections" {
+  expect not mark_in("Correction file: east.txt\nCorrected: no")
+  expect mark_in("Correction file: east.txt\nCorrected: yes")
+}
