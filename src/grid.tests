@@ -1,0 +1,33 @@
+fn points(text: Str, per_octave: PointsPerOctave = 1) -> List<(Hertz, Decibels)> {
+  from_tolerance(Sheet(text), per_octave).map(point => (point.frequency, point.limit))
+}
+
+test "the grid has the octaves and the bands' edges, where the tighter band counts" {
+  expect points("# from to dB\n200 500 1,5\n500 1500 0,5\n1500 3000 2")
+    == [(200, 1.5), (250, 1.5), (500, 0.5), (1000, 0.5), (1500, 0.5), (2000, 2), (3000, 2)]
+}
+
+test "fractions of an octave are rounded to a hundredth of a hertz" {
+  expect points("1000 2000 1", 3) == [(1000, 1), (1259.92, 1), (1587.4, 1), (2000, 1)]
+}
+
+test "a band that's narrower than a step is still compared" {
+  expect points("1100 1101 0") == [(1100, 0), (1101, 0)]
+}
+
+test "a tolerance is rounded down" { expect points("20 21 0.4999") == [(20, 0.499), (21, 0.499)] }
+
+test "the widest grid rises from one end to the other" {
+  grid = points("0.000001 10000000 1", each(1, 12, 1000))
+  expect grid.first() == (0.000001, 1) and grid.last() == (10_000_000, 1)
+  for i in 1..grid.size { expect grid[i - 1].0 < grid[i].0 }
+}
+
+test "a mistake in the bands is refused" {
+  expect points("# nothing yet") fails BadTolerance.no_bands
+  expect points(
+    each("2O 100 1\n100 200 1", "20 100", "20 100 -0.0001", "0 100 1", "20 100 1 1")
+  ) fails BadTolerance.not_a_band(1)
+  expect points(each("100 100 1", "20 10.000 1")) fails BadTolerance.backward(1)
+  expect points(each("20 100 1\n101 200 1", "20 100 1\n99 200 1")) fails BadTolerance.gap(2)
+}
