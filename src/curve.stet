@@ -12,6 +12,8 @@ pub type Phase = Degrees where -180 < it <= 180
 
 pub data Reading { frequency: Frequency, level: Level, phase: Phase }
 
+pub fn hertz_text(frequency: Frequency) -> Text { "{frequency}".without_trailing_zeros() }
+
 pub type Curve { pub readonly readings: List<Reading> }
   claim @readings.size > 0
   claim every i in 0..@readings.size {
