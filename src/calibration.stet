@@ -145,3 +145,15 @@ pub fn Calibration.file_contents(self) -> Text {
 
   contents
 }
+
+// A serial number may have a slash in it, or begin with a dot, which would hide the file.
+pub fn Calibration.file_name(self) -> Text {
+  name = @serial.text.percent_encode()
+  if name.strip_prefix(".") is some(rest) { "%2E{rest}.txt" } else { "{name}.txt" }
+}
+
+pub spec fn have_distinct_serials(microphones: [Calibration]) -> Bool {
+  every i in 0..microphones.size {
+    every j in 0..i { microphones[i].serial.key != microphones[j].serial.key }
+  }
+}

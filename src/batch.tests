@@ -1,0 +1,58 @@
+fn batch_of(files: [Str]) -> Batch {
+  var batch = Batch(grid.from_tolerance(Sheet("500 1000 1"), 1))
+  batch.add_correction(Sheet("Rig: East\n500 1\n1000 1"))
+  for index, text in files { batch.add_measurement("file{index}", Sheet(text)) }
+  batch
+}
+
+fn good(serial: Str) -> Text { "Serial: {serial}\nRig: East\n500 0 0\n1000 0 0" }
+fn Batch.file_names(self) -> List<Text> { @microphones().map(each => each.file_name()) }
+
+test "a bad file is set aside, and the others are kept in order of serial number" {
+  batch = batch_of([good("B"), "Rig: East", good("a")])
+  expect batch.file_names() == ["a.txt", "B.txt"]
+  expect batch.set_aside == [SetAside { file: "file1", reason: "there is no Serial line" }]
+}
+
+test "every file is set aside that shares a serial number, in either case" {
+  batch = batch_of([good("æ1"), good("Æ1"), good("B"), good("æ1")])
+  expect batch.file_names() == ["B.txt"]
+  expect batch.set_aside == [
+    SetAside { file: "file0", reason: "file1 has the same serial number" },
+    SetAside { file: "file1", reason: "file0 has the same serial number" },
+    SetAside { file: "file3", reason: "file0 has the same serial number" },
+  ]
+}
+
+test "a damaged file still puts its serial number in doubt" {
+  damaged = "{good("A")}\n2000 ?"
+  batch = if each(true, false) {
+    batch_of([good("A"), damaged])
+  } else {
+    batch_of([damaged, good("A")])
+  }
+
+  expect batch.file_names() == [] and batch.set_aside.size == 2
+}
+
+test "any serial number becomes one visible file name, if it fits" {
+  expect batch_of([good("../x"), good("12/7 Ø")]).file_names()
+    == ["%2E.%2Fx.txt", "12%2F7%20%C3%98.txt"]
+  expect batch_of([good("9".repeat(251))]).set_aside == []
+  expect batch_of([good("9".repeat(252))]).set_aside.size == 1
+}
+
+test "a correction names a rig that has no other" {
+  var batch = batch_of([])
+  expect batch.add_correction(Sheet("Rig: EAST\n500 1")) fails Refusal.second_correction(_)
+  expect batch.add_correction(Sheet("500 1")) fails header.BadHeader.missing(:rig)
+}
+
+test "a damaged file is either used or set aside" (position: u16, new_byte: u8?) {
+  var contents = copy "* Serial: Ø1\nRig=East\nCorrected: no\n400,5;-1,5;1e2\n1000 0 0\n".bytes
+  index = Int(position) % contents.size
+  if new_byte is some(byte) { contents[index] = byte } else { contents.truncate(index) }
+  var batch = batch_of([])
+  batch.add_measurement("file", Sheet(contents))
+  expect batch.microphones().size + batch.set_aside.size == 1
+}
