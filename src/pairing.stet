@@ -1,0 +1,167 @@
+// Chooses which microphones are sold as pairs.
+import graph { Graph }
+import ./calibration { Calibration }
+import ./curve { Decibels, Frequency }
+import ./grid { Grid }
+import ./matching { Matching }
+
+// `match_count` is how many of the others it's within tolerance of. Fewer is harder to match.
+pub data Unit { microphone: Calibration, match_count: Int }
+
+// The least tolerance that two microphones have to spare, and the lowest frequency where that's so.
+pub data Margin { spare: Decibels, frequency: Frequency }
+
+pub data Pair { first: Unit, second: Unit, margin: Margin }
+
+// Both lists begin with the hardest to match.
+pub data Picks { pairs: List<Pair>, unpaired: List<Unit> }
+
+pub fn pick(microphones: [Calibration], points: Grid) -> Picks {
+  proved require calibration.have_distinct_serials(microphones)
+
+  // No microphone is in two pairs, or in one pair twice.
+  claim are_disjoint(result.pairs)
+
+  // Every pair meets the tolerance at every grid frequency.
+  claim every pair in result.pairs {
+    within_tolerance(pair.first.microphone, pair.second.microphone, points)
+  }
+
+  units = hardest_first(microphones, points)
+  edges = Graph.parallel_filled_by(units.size, (matches, node) => {
+    for other, unit in units {
+      if other != node and is_match(units[node].microphone, unit.microphone, points) {
+        matches.push(other)
+      }
+    }
+  })
+
+  chosen = matching.by_priority(edges, (a, b) => {
+    margin_of(units[a].microphone, units[b].microphone, points).spare.units
+  })
+
+  var unpaired = List<Unit>()
+  for node, unit in units {
+    if chosen.partners[node] is none { unpaired.push(unit) }
+  }
+
+  Picks { pairs: list_pairs(units, chosen, points), unpaired }
+}
+
+spec fn within_tolerance(a: Calibration, b: Calibration, points: Grid) -> Bool {
+  every i, point in points {
+    i < a.readings.size
+      and i < b.readings.size
+      and a.readings[i].level.units - b.readings[i].level.units <= point.limit.units
+      and b.readings[i].level.units - a.readings[i].level.units <= point.limit.units
+  }
+}
+
+spec fn Unit.key(self) -> Str { @microphone.serial.key }
+spec fn Pair.has(self, key: Str) -> Bool { @first.key() == key or @second.key() == key }
+
+spec fn are_disjoint(pairs: [Pair]) -> Bool {
+  every i, pair in pairs {
+    pair.first.key() != pair.second.key() and every j in 0..i {
+      not pairs[j].has(pair.first.key()) and not pairs[j].has(pair.second.key())
+    }
+  }
+}
+
+spec fn are_distinct(units: [Unit]) -> Bool {
+  every i in 0..units.size {
+    every j in 0..i { units[i].key() != units[j].key() }
+  }
+}
+
+fn spare_at(a: Calibration, b: Calibration, points: Grid, index: Size) -> Decibels {
+  difference: Decibels = a.readings[index].level - b.readings[index].level
+  points[index].limit - difference.abs()
+}
+
+fn is_match(a: Calibration, b: Calibration, points: Grid) -> Bool {
+  claim result == within_tolerance(a, b, points)
+
+  for index in 0..points.size {
+    if spare_at(a, b, points, index) < 0 { return false }
+  }
+
+  true
+}
+
+fn margin_of(a: Calibration, b: Calibration, points: Grid) -> Margin {
+  var least = Margin { spare: spare_at(a, b, points, 0), frequency: points[0].frequency }
+  for index, point in points {
+    spare = spare_at(a, b, points, index)
+    if spare < least.spare { least = Margin { spare, frequency: point.frequency } }
+  }
+
+  least
+}
+
+// Microphones that are equally hard to match keep their order.
+fn hardest_first(microphones: [Calibration], points: Grid) -> List<Unit> {
+  claim if calibration.have_distinct_serials(microphones) { are_distinct(result) }
+
+  counts = match_counts(microphones, points)
+  var units = List<Unit>()
+  for index, microphone in microphones {
+    units.push(Unit { microphone, match_count: counts[index] })
+  }
+
+  units.sort_by(unit => unit.match_count)
+  units
+}
+
+fn match_counts(microphones: [Calibration], points: Grid) -> List<Int> {
+  var counts = List.filled(microphones.size, 0)
+  for a in 0..microphones.size {
+    for b in 0..a {
+      if is_match(microphones[a], microphones[b], points) {
+        counts[a] += 1
+        counts[b] += 1
+      }
+    }
+  }
+
+  counts
+}
+
+fn list_pairs(units: [Unit], chosen: Matching, points: Grid) -> List<Pair> {
+  require chosen.partners.size == units.size
+  claim if are_distinct(units) { are_disjoint(result) }
+  claim every pair in result {
+    within_tolerance(pair.first.microphone, pair.second.microphone, points)
+  }
+
+  var pairs = List<Pair>()
+  for node, first in units {
+    invariant if are_distinct(units) { are_disjoint(pairs) }
+
+    // A pair is listed when its first node is reached, so the others' microphones are still unused.
+    invariant if are_distinct(units) {
+      every later in node..units.size {
+        if chosen.partners[later] is some(other) and other >= node {
+          every pair in pairs { not pair.has(units[later].key()) }
+        }
+      }
+    }
+
+    partner = chosen.partners[node] else continue
+    if partner < node { continue }
+    second = units[partner]
+
+    // Nothing proves that the search keeps to the graph's edges.
+    if not is_match(first.microphone, second.microphone, points) {
+      panic("the matching only pairs microphones that match")
+    }
+
+    pairs.push(Pair {
+      first,
+      second,
+      margin: margin_of(first.microphone, second.microphone, points),
+    })
+  }
+
+  pairs
+}

@@ -1,0 +1,90 @@
+import ./batch { Batch }
+import ./sheet { Sheet }
+
+// Each microphone is given as its levels at 500 Hz, where 1 dB is allowed, and 1 kHz, where 0.5 is.
+// Its serial number is its position.
+fn picks_of(levels: [(Decibels, Decibels)]) -> Picks {
+  var collected = Batch(grid.from_tolerance(Sheet("500 700 1\n700 1000 0.5"), 1))
+  for index, (low, high) in levels {
+    text = "Serial: {index}\nCorrected: yes\n500 {low} 0\n700 0 0\n1000 {high} 0"
+    collected.add_measurement("file", Sheet(text))
+  }
+
+  pick(collected.microphones(), collected.points)
+}
+
+fn Unit.number(self) -> Int {
+  @microphone.serial.text.to_int() else panic("serials are numbers")
+}
+
+fn Picks.numbers(self) -> List<(Int, Int)> {
+  @pairs.map(pair => (pair.first.number(), pair.second.number()))
+}
+
+test "a difference may equal the tolerance at its own frequency, but not exceed it" {
+  expect picks_of([(0, 0), (-1, 0.5)]).numbers() == [(0, 1)]
+  expect picks_of([(0, 0), (each(1.001, -1.001), 0)]).numbers() == []
+  expect picks_of([(0, 0), (0, each(0.501, -0.501))]).numbers() == []
+}
+
+test "a pair's margin is taken where it has least to spare" {
+  expect picks_of([(0, 0), (0.6, 0.2)]).pairs[0].margin == Margin { spare: 0.3, frequency: 1000 }
+  expect picks_of([(0, 0), (-0.9, 0.2)]).pairs[0].margin == Margin { spare: 0.1, frequency: 500 }
+}
+
+test "the closest two are split up if others depend on them" {
+  expect picks_of([(0, 0), (0.1, 0), (-1, 0), (1.1, 0)]).numbers() == [(2, 0), (3, 1)]
+}
+
+test "an outlier is served before the many that match each other" {
+  // Number 4 only matches number 2.
+  picks = picks_of([(0, 0), (0.1, 0), (0.9, 0), (0.2, 0), (1.9, 0)])
+  expect picks.numbers() == [(4, 2), (0, 1)]
+  expect picks.unpaired.map(unit => (unit.number(), unit.match_count)) == [(3, 3)]
+}
+
+test "a microphone that has a choice takes its closest match" {
+  expect picks_of([(0, 0), (0, 0.4), (0, 0.3), (0, 0.1)]).numbers() == [(0, 3), (1, 2)]
+}
+
+test "no microphones, or one, make no pairs" {
+  expect picks_of([]).pairs.is_empty() and picks_of([]).unpaired.is_empty()
+  expect picks_of([(0, 0)]).unpaired.map(unit => unit.match_count) == [0]
+}
+
+type Quarters = Int where 0 <= it <= 9
+type SmallBatch = List<(Quarters, Quarters)> where it.size <= 20
+
+test "each microphone is listed once, and none waits for the sake of an easier one" (
+  quarters: SmallBatch,
+) {
+  picks =
+    picks_of(quarters.map(((low, high)) => (Decibels.units(250 * low), Decibels.units(250 * high))))
+  paired = picks.pairs.flat_map(pair => [pair.first, pair.second])
+  expect (paired + picks.unpaired).map(unit => unit.number()).sorted()
+    == List.filled_by(quarters.size, index => Int(index))
+
+  for unit in paired + picks.unpaired {
+    expect unit.match_count
+      == quarters.count(other => are_close(quarters[unit.number()], other)) - 1
+  }
+
+  for single in picks.unpaired {
+    levels = quarters[single.number()]
+    for other in picks.unpaired {
+      expect other.number() == single.number() or not are_close(levels, quarters[other.number()])
+    }
+
+    for pair in picks.pairs {
+      first = quarters[pair.first.number()]
+      second = quarters[pair.second.number()]
+      expect are_close(first, second)
+      if are_close(levels, first) { expect pair.second.match_count <= single.match_count }
+      if are_close(levels, second) { expect pair.first.match_count <= single.match_count }
+    }
+  }
+}
+
+fn are_close(a: (Quarters, Quarters), b: (Quarters, Quarters)) -> Bool {
+  (a.0 - b.0).abs() <= 4 and (a.1 - b.1).abs() <= 2
+}
