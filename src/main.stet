@@ -5,6 +5,7 @@ import io
 import system
 import ./batch { Batch }
 import ./grid
+import ./pairing
 import ./report { OutputFile }
 import ./sheet { Sheet }
 
@@ -99,7 +100,8 @@ fn main() -> u8 {
   }
 
   microphones = collected.microphones()
-  save_results(options.out.path(), report.files(collected, microphones)) catch e {
+  picks = pairing.pick(microphones, collected.points)
+  save_results(options.out.path(), report.files(collected, microphones, picks)) catch e {
     out = options.out.text()
     if e.code == "exists" {
       return complain(3, "{out} already exists; name a new folder")
@@ -113,6 +115,6 @@ fn main() -> u8 {
     exit_code = complain(1, "set aside {entry.file}: {entry.reason}")
   }
 
-  Console.print(report.summary(collected, microphones))
+  Console.print(report.summary(collected, picks))
   exit_code
 }

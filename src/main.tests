@@ -26,7 +26,7 @@ test "files from different rigs become uniform calibration files" with scenarios
     write_file("in/.DS_Store", "hidden")
     write_file("in/old/a.txt", "in a subfolder")
     expect run_command("{setup} -o out in")
-      == CommandResult { stdout: "2 microphones calibrated, 0 files set aside\n" }
+      == CommandResult { stdout: "1 pair, 0 microphones unpaired, 0 files set aside\n" }
     expect (try read_file("out/calibration/A1.txt")).ends_with(
       "(degrees)\n500\t0.000\t5.000\n1000\t0.000\t5.000\n2000\t0.000\t5.000\n"
     )
@@ -37,11 +37,25 @@ test "files from different rigs become uniform calibration files" with scenarios
   })
 }
 
+test "the lists say who is paired and who isn't, in whatever order the files come" with scenarios {
+  with_workshop(() => {
+    write_file("c.txt", "Serial: C3\nCorrected: yes\n500 -0.4 0\n2000 -0.4 0\n")
+    write_file("d.txt", "Serial: D4\nCorrected: yes\n500 9 0\n2000 9 0\n")
+    for out, files in ["in c.txt d.txt", "d.txt c.txt in/b.txt in/a.txt"] {
+      expect run_command("{setup} -o out{out} {files}")
+        == CommandResult { stdout: "1 pair, 2 microphones unpaired, 0 files set aside\n" }
+      expect read_file("out{out}/pairs.csv")
+        == "first,second,margin_db,margin_at_hz\nB2,A1,0.100,1000\n"
+      expect read_file("out{out}/unpaired.csv") == "serial,possible_partners\nD4,0\nC3,1\n"
+    }
+  })
+}
+
 test "a run on its own results corrects nothing again" with scenarios {
   with_workshop(() => {
     expect run_command("{setup} -o first in").exit_code == 0
     expect run_command("{setup} -o second first/calibration").exit_code == 0
-    for name in ["calibration/A1.txt", "calibration/B2.txt"] {
+    for name in ["calibration/A1.txt", "calibration/B2.txt", "pairs.csv"] {
       expect read_file("second/{name}") == try read_file("first/{name}")
     }
   })
@@ -52,7 +66,7 @@ test "a file that's set aside is reported, and gets no calibration file" with sc
     write_file("c.txt", "Serial: C3\nRig: East\n500 0 0\n1900 0 0\n")
     expect run_command("{setup} -o out in c.txt") == CommandResult {
       exit_code: 1,
-      stdout: "2 microphones calibrated, 1 file set aside\n",
+      stdout: "1 pair, 0 microphones unpaired, 1 file set aside\n",
       stderr: "micpair: set aside c.txt: the readings don't reach 2000 Hz\n",
     }
 
