@@ -107,7 +107,7 @@ fn main() -> u8 {
       return complain(3, "{out} already exists; name a new folder")
     }
 
-    return complain(3, "couldn't save {out}: {e.operator_message()}")
+    return complain(3, "couldn't save the results: {e.operator_message()}")
   }
 
   var exit_code: u8 = 0

@@ -97,6 +97,13 @@ test "results never go into a folder that has something in it" with scenarios {
   })
 }
 
+test "a folder that can't be made is reported" with scenarios {
+  with_workshop(() => {
+    expect run_command("{setup} -o lost/out in")
+      == failure(3, "couldn't save the results: lost/out: no such file or folder")
+  })
+}
+
 test "whatever fails, the results are all there or not there at all" with scenarios {
   with_workshop(() => check_all_or_nothing("{setup} -o out in"))
 }
