@@ -18,3 +18,26 @@
    correction subtracted, once.
 5. A microphone that's hard to match never goes without a partner for the sake of an easier one.
 6. A run never changes a file that's already there, and never leaves half of its results.
+
+## Other rules
+- A microphone whose readings, or whose rig's correction, stop short of either end of the grid is set
+  aside, and gets no calibration file.
+- If several files have one serial number, all are set aside, even if all but one are damaged.
+  Serial numbers ignore case, but 007 isn't 7.
+- A file with no clear corrected mark is set aside if its header has "correct", "korrig" or "korrekt"
+  anywhere in it. So is one whose Serial, Rig or Corrected lines contradict each other.
+- "Uncorrected", "Not corrected", "Ukorrigeret" and "Ikke korrigeret" alone on a line mean no, and
+  "Allerede korrigeret" means yes.
+- A damaged row, a repeated or misplaced frequency, or a mix of decimal marks sets the file aside.
+  Thousands separators aren't understood. Whatever stands above the first row of numbers is header.
+- A sweep may go up or down. A row at 0 Hz is left out.
+- Frequencies go up to 10 MHz, and are rounded to 0.000001 Hz. Levels are within ±1000 dB.
+- Levels and phases are rounded to 0.001 when they're read and on the grid, and a tolerance is rounded
+  down. Pairs are judged by the levels in the calibration files, and may differ by exactly the tolerance.
+- Values between readings lie on a straight line over a logarithmic frequency axis, however far apart
+  the readings are. Phase takes the short way around, and is written above -180 and up to 180.
+- Ties go to the serial number that comes first as text, so the order of the files doesn't matter.
+- In a folder, hidden files and subfolders are skipped, and a link that leads out of it stops the run.
+- A calibration file's name has %XX for anything but ASCII letters, digits and `- . _ ~`, and for a
+  leading dot. A serial number is set aside if that name would be over 255 bytes.
+- In the CSV files, a cell that a spreadsheet could run as a formula begins with `'`.
