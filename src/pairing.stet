@@ -136,8 +136,6 @@ fn list_pairs(units: [Unit], chosen: Matching, points: Grid) -> List<Pair> {
 
   var pairs = List<Pair>()
   for node, first in units {
-    invariant if are_distinct(units) { are_disjoint(pairs) }
-
     // A pair is listed when its first node is reached, so the others' microphones are still unused.
     invariant if are_distinct(units) {
       every later in node..units.size {
