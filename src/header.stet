@@ -4,6 +4,7 @@ import ./sheet { Line, Sheet }
 
 // A serial number, or a rig's name. Compare names by their keys, which ignore case.
 pub type Name { pub readonly text: Text, pub readonly key: Text }
+  claim @key == unicode.name_key(@text)
 
 pub fn Name.new(text: Str) -> Name { Name { text, key: unicode.name_key(text) } }
 
