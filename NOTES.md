@@ -26,6 +26,7 @@
   Serial numbers ignore case, but 007 isn't 7.
 - A file with no clear corrected mark is set aside if its header has "correct", "korrig" or "korrekt"
   anywhere in it. So is one whose Serial, Rig or Corrected lines contradict each other.
+- A Corrected line with a blank answer sets the file aside, whether it ends in `:`, `=`, `;` or a tab.
 - "Uncorrected", "Not corrected", "Ukorrigeret" and "Ikke korrigeret" alone on a line mean no, and
   "Allerede korrigeret" means yes.
 - A damaged row, a repeated or misplaced frequency, or a mix of decimal marks sets the file aside.

@@ -95,8 +95,8 @@ pub fn is_corrected(sheet: Sheet) -> Bool {
 fn mark_on(line: Line) -> Bool? {
   text = line.without_comment_marks()
 
-  // "Corrected:" is a question that was left blank, and not a mark.
-  if not text.has(':') and not text.has('=') and bare_mark(as_label(text)) is some(mark) {
+  // "Corrected:" or "Corrected;" is a question that was left blank, and not a mark.
+  if text.find_in(separators) is none and bare_mark(as_label(text.trim())) is some(mark) {
     return mark
   }
 
@@ -113,7 +113,7 @@ const separators = ascii_set(":=;\t")
 const padding = ascii_set(":=;\t \"")
 
 fn value_of(line: Line, field: Field) -> Str? {
-  text = line.without_comment_marks().trim_chars(padding)
+  text = line.without_comment_marks().trim().trim_chars(padding)
   end = text.find_in(separators) else text.size
   if field_called(as_label(text[..end])) != field { return none }
   text[end..].trim_chars(padding)

@@ -52,3 +52,13 @@ test "a clear mark settles what other lines say about corrections" {
   expect not mark_in("Correction file: east.txt\nCorrected: no")
   expect mark_in("Correction file: east.txt\nCorrected: yes")
 }
+
+test "a blank answer is no mark, whatever stands for the colon" {
+  label = each("Corrected", "Korrigeret", "* Already corrected", "\"Korrigeret\"")
+  blank = each(":", "=", ";", ";;", "\t", " \t ", "\t\"\"")
+  expect mark_in("{label}{blank}{each("", "\r\n")}") fails BadHeader.unclear_mark(1)
+}
+
+test "spaces after a mark don't make it a blank answer" {
+  expect mark_in(each("Corrected  ", "\tCorrected. \r\r\n", "*\tCorrected", "; Corrected"))
+}

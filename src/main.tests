@@ -75,6 +75,21 @@ test "a file that's set aside is reported, and gets no calibration file" with sc
   })
 }
 
+test "a file whose corrected mark was left blank isn't calibrated or paired" with scenarios {
+  with_workshop(() => {
+    write_file("c.txt", "Serial: C3\nRig: East\nKorrigeret{each(";", "\t")}\n500 0 0\n2000 0 0\n")
+    reason =
+      "line 3: can't tell if the file is corrected; write 'Corrected: yes' or 'Corrected: no'"
+    expect run_command("{setup} -o out in/a.txt c.txt") == CommandResult {
+      exit_code: 1,
+      stdout: "0 pairs, 1 microphone unpaired, 1 file set aside\n",
+      stderr: "micpair: set aside c.txt: {reason}\n",
+    }
+
+    expect read_file("out/calibration/C3.txt") is none
+  })
+}
+
 test "a mistake in the setup stops the run before it writes" with scenarios {
   with_workshop(() => {
     write_file("empty/.keep", "")

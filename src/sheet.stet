@@ -1,5 +1,6 @@
 // The layout that all the input files share: lines of text, and then rows of numbers.
 
+// The text keeps the whitespace at its end, where a tab may stand for a colon.
 pub data Line { number: Int, text: Text }
 
 // `header` has the lines above the first row of numbers, and every comment, wherever it stands.
@@ -24,7 +25,7 @@ const comment_marks = ascii_set("*#;")
 pub fn Sheet.new(contents: [u8]) -> Sheet {
   var sheet = Sheet {}
   for index, untrimmed in decode(contents).lines() {
-    line = Line { number: index + 1, text: untrimmed.trim() }
+    line = Line { number: index + 1, text: untrimmed.trim_start() }
     if line.text.is_empty() { continue }
     if line.is_comment() or (sheet.body.is_empty() and split_cells(line.text) is none) {
       sheet.header.push(line)
@@ -37,7 +38,10 @@ pub fn Sheet.new(contents: [u8]) -> Sheet {
 }
 
 pub fn Line.is_comment(self) -> Bool { @text.get(0) is some(first) and comment_marks.has(first) }
-pub fn Line.without_comment_marks(self) -> Str { @text[@text.skip(0, comment_marks)..].trim() }
+
+pub fn Line.without_comment_marks(self) -> Str {
+  @text[@text.skip(0, comment_marks)..].trim_start()
+}
 
 // A file has to keep to one decimal mark. Otherwise "1.000" among commas, which is a thousand in
 // Danish, would be read as one.
@@ -64,7 +68,8 @@ fn decode(contents: [u8]) -> Text {
 data Cells { numbers: List<F64>, has_points: Bool, has_commas: Bool }
 
 // Commas only separate cells if the row makes no sense with them as decimal marks.
-fn split_cells(text: Str) -> Cells? {
+fn split_cells(row: Str) -> Cells? {
+  text = row.trim()
   cells = if text.has(';') { text.trim_suffix(";").split(';').list() } else { text.words().list() }
   if parse_numbers(cells) is some(numbers) {
     return Cells { numbers, has_points: text.has('.'), has_commas: text.has(',') }

@@ -6,7 +6,9 @@ test "every rig's way of writing a row means the same" {
     "1000.5 -1.25 30",
     "1000,5\t-1,25\t30",
     "  1000,50   -1,25  +30,0  ",
+    "1000,5\t-1,25\t30\t",
     "1000,5;-1,25;30",
+    "1000,5;-1,25;30;\t ",
     "1000.5; -1.25; 30;",
     "1000.5,-1.25,30",
     "1000.5, -1.25, 30",
