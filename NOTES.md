@@ -27,8 +27,9 @@
 - A file with no clear corrected mark is set aside if its header has "correct", "korrig" or "korrekt"
   anywhere in it. So is one whose Serial, Rig or Corrected lines contradict each other.
 - A Corrected line with a blank answer sets the file aside, whether it ends in `:`, `=`, `;` or a tab.
-- "Uncorrected", "Not corrected", "Ukorrigeret" and "Ikke korrigeret" alone on a line mean no, and
-  "Allerede korrigeret" means yes.
+- "Uncorrected", "Not corrected", "Ukorrigeret" and "Ikke korrigeret" alone on a line mean no. With
+  an answer, which could be read either way, they set the file aside.
+- A clear mark settles other lines that only mention a correction, but not a mark that's unclear.
 - A damaged row, a repeated or misplaced frequency, or a mix of decimal marks sets the file aside.
   Thousands separators aren't understood. Whatever stands above the first row of numbers is header.
 - A sweep may go up or down. A row at 0 Hz is left out.

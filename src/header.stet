@@ -18,7 +18,6 @@ table field_called(label: Str) -> Field? {
   "serial" or "serial number" or "serial no" or "s/n" => :serial
   "serienummer" or "serienr"         => :serial
   "rig" or "test rig" or "målestand" => :rig
-  "corrected" or "already corrected" or "korrigeret" => :corrected
   else                               => none
 }
 
@@ -28,8 +27,8 @@ table yes_or_no(answer: Str) -> Bool? {
   else                            => none
 }
 
-// The marks that can stand on a line by themselves.
-table bare_mark(line: Str) -> Bool? {
+// The labels of the corrected mark, and what each means when it stands on a line by itself.
+table mark_called(label: Str) -> Bool? {
   "corrected" or "already corrected" or "korrigeret" or "allerede korrigeret" => true
   "uncorrected" or "not corrected" or "ukorrigeret" or "ikke korrigeret" => false
   else => none
@@ -93,15 +92,13 @@ pub fn is_corrected(sheet: Sheet) -> Bool {
 }
 
 fn mark_on(line: Line) -> Bool? {
-  text = line.without_comment_marks()
+  entry = entry_on(line)
+  mark = try mark_called(entry.label)
+  answer = entry.value else return mark
 
-  // "Corrected:" or "Corrected;" is a question that was left blank, and not a mark.
-  if text.find_in(separators) is none and bare_mark(as_label(text.trim())) is some(mark) {
-    return mark
-  }
-
-  answer = try value_of(line, :corrected)
-  yes_or_no(as_label(answer)) else fail BadHeader.unclear_mark(line.number)
+  // The answer to "Not corrected:" could be read either way, and a blank one is neither yes nor no.
+  if mark and yes_or_no(as_label(answer)) is some(is_yes) { return is_yes }
+  fail BadHeader.unclear_mark(line.number)
 }
 
 fn mentions_correction(line: Line) -> Bool {
@@ -112,11 +109,21 @@ fn mentions_correction(line: Line) -> Bool {
 const separators = ascii_set(":=;\t")
 const padding = ascii_set(":=;\t \"")
 
-fn value_of(line: Line, field: Field) -> Str? {
-  text = line.without_comment_marks().trim().trim_chars(padding)
+// The value is none if the line has no separator, and empty if it was left blank.
+data Entry { label: Text, value: Text? }
+
+fn entry_on(line: Line) -> Entry {
+  whole = line.without_comment_marks()
+  text = whole.trim().trim_chars(padding)
+  if whole.find_in(separators) is none { return Entry { label: as_label(text), value: none } }
+
   end = text.find_in(separators) else text.size
-  if field_called(as_label(text[..end])) != field { return none }
-  text[end..].trim_chars(padding)
+  Entry { label: as_label(text[..end]), value: Text(text[end..].trim_chars(padding)) }
+}
+
+fn value_of(line: Line, field: Field) -> Text? {
+  entry = entry_on(line)
+  if field_called(entry.label) == field { entry.value } else { none }
 }
 
 fn as_label(text: Str) -> Text { unicode.name_key(text.trim_chars(padding).trim_suffix(".")) }

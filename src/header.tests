@@ -62,3 +62,54 @@ test "a blank answer is no mark, whatever stands for the colon" {
 test "spaces after a mark don't make it a blank answer" {
   expect mark_in(each("Corrected  ", "\tCorrected. \r\r\n", "*\tCorrected", "; Corrected"))
 }
+
+// The words of README.md and NOTES.md, written out apart from the tables that they check.
+fn each_corrected() -> Str {
+  each("Corrected", "Already corrected", "Korrigeret", "Allerede korrigeret")
+}
+
+fn each_uncorrected() -> Str {
+  each("Uncorrected", "Not corrected", "Ukorrigeret", "Ikke korrigeret")
+}
+
+test "every word for corrected means yes by itself" {
+  expect mark_in("{each("", "* ", "#", "; ")}{each_corrected()}")
+}
+
+test "every word for uncorrected means no by itself" {
+  expect not mark_in("{each("", "* ", "#", "; ")}{each_uncorrected()}")
+}
+
+test "every word for corrected takes every answer" {
+  question = "{each_corrected()}{each(": ", "=", ";", "\t")}"
+  for answer in ["yes", "Ja", "TRUE", "1"] { expect mark_in("{question}{answer}") }
+  for answer in ["no", "Nej", "FALSE", "0"] { expect not mark_in("{question}{answer}") }
+}
+
+test "marks that disagree are refused, in whatever words and order" {
+  yes = "{each_corrected()}{each("", ": ja")}"
+  no = if each(true, false) { Text(each_uncorrected()) } else { "{each_corrected()}: no" }
+  expect mark_in("{no}\n{yes}") fails BadHeader.contradiction(2, :corrected)
+  expect mark_in("{yes}\n20 0 0\n# {no}") fails BadHeader.contradiction(3, :corrected)
+}
+
+test "marks that agree may be repeated" {
+  expect mark_in("Corrected: yes\nAllerede korrigeret: ja\nKorrigeret")
+  expect not mark_in("Corrected: no\nAllerede korrigeret: nej\nUkorrigeret")
+}
+
+test "a clear mark doesn't settle one that's unclear" {
+  unclear = if each(true, false) {
+    "{each_corrected()}{each(":", ";", ": måske")}"
+  } else {
+    "{each_uncorrected()}{each(":", ": ja", ": no")}"
+  }
+
+  expect mark_in("Corrected: {each("yes", "no")}\n{unclear}") fails BadHeader.unclear_mark(2)
+}
+
+test "each stem puts a header in doubt by itself" {
+  line = each("Autocorrect on", "KORRIGERING: udført", "Korrigeret af Søren", "Med Korrektion")
+  expect mark_in("Serial: 1\n{line}") fails BadHeader.unclear_mark(2)
+  expect mark_in("20 0 0\n* {line}") fails BadHeader.unclear_mark(2)
+}
