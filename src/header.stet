@@ -74,8 +74,36 @@ pub fn optional_name(sheet: Sheet, field: Field) -> Name? {
 }
 
 pub fn is_corrected(sheet: Sheet) -> Bool {
+  // No mark is overruled or overlooked, wherever it stands, and none is unclear.
+  claim if succeeds {
+    every line in sheet.header { mark_on(line) is none or mark_on(line) == result }
+  }
+
+  // Only a mark makes a file corrected. Without one, the header mustn't mention a correction at
+  // all.
+  claim if succeeds {
+    (any line in sheet.header { mark_on(line) == result })
+      or (not result and every line in sheet.header { not mentions_correction(line) })
+  }
+
+  // A file is only refused for a mark that's unclear, marks that disagree, or a mention with no
+  // mark.
+  claim if every line in sheet.header { mark_on(line) succeeds } {
+    spec says_yes = any line in sheet.header { mark_on(line) == true }
+    spec says_no = any line in sheet.header { mark_on(line) == false }
+    spec is_mentioned = any line in sheet.header { mentions_correction(line) }
+    fails == if says_yes or says_no { says_yes and says_no } else { is_mentioned }
+  }
+
   var found: Bool? = none
-  for line in sheet.header {
+  for at, line in sheet.header {
+    invariant every i in 0..at {
+      mark_on(sheet.header[i]) returns seen and (seen is none or seen == found)
+    }
+
+    invariant found is none
+      or any i in 0..at { mark_on(sheet.header[i]) returns seen and seen == found }
+
     mark = mark_on(line) else continue
     if found == (not mark) { fail BadHeader.contradiction(line.number, :corrected) }
     found = mark
