@@ -27,6 +27,25 @@ pub BadTolerance is Shown {
 }
 
 pub fn from_tolerance(sheet: Sheet, points_per_octave: PointsPerOctave) -> Grid {
+  claim succeeds == (read_bands(sheet) succeeds)
+
+  // Every point lies in a band, and has the tightest tolerance of the bands that it lies in.
+  claim if succeeds and read_bands(sheet) returns bands {
+    every point in result { has_tightest_limit(point, bands) }
+  }
+
+  // No band goes uncompared, however narrow it is.
+  claim if succeeds and read_bands(sheet) returns bands {
+    every band in bands {
+      (any point in result { point.frequency == band.low })
+        and (any point in result { point.frequency == band.high })
+    }
+  }
+
+  claim if succeeds {
+    every i in 1..result.size { result[i - 1].frequency < result[i].frequency }
+  }
+
   bands = read_bands(sheet)
   frequencies(bands, points_per_octave).map(frequency => Point {
     frequency,
@@ -34,7 +53,31 @@ pub fn from_tolerance(sheet: Sheet, points_per_octave: PointsPerOctave) -> Grid 
   })
 }
 
+spec fn has_tightest_limit(point: Point, bands: [Band]) -> Bool {
+  (every band in bands {
+    if band.low <= point.frequency <= band.high { point.limit <= band.limit }
+  })
+    and (any band in bands {
+      band.low <= point.frequency <= band.high and point.limit == band.limit
+    })
+}
+
+spec fn are_joined(bands: [Band]) -> Bool {
+  bands.size > 0
+    and (every band in bands { band.low < band.high })
+    and (every i in 1..bands.size { bands[i - 1].high == bands[i].low })
+}
+
 fn read_bands(sheet: Sheet) -> List<Band> {
+  // Each row is a band, and none is skipped.
+  claim if succeeds {
+    sheet.rows() returns rows
+      and result.size == rows.size
+      and every i, row in rows { band_of(row) == result[i] }
+  }
+
+  claim if succeeds { are_joined(result) }
+
   // If a mistyped first band passed for a header, its frequencies would never be compared.
   if sheet.header.first_where(line => not line.is_comment()) is some(line) {
     fail BadTolerance.not_a_band(line.number)
@@ -79,6 +122,9 @@ const octaves_each_way = 30
 
 // Returns the edges of the bands, and between them the fractions of an octave from 1 kHz.
 fn frequencies(bands: [Band], points_per_octave: PointsPerOctave) -> List<Frequency> {
+  claim result.has(bands[0].low) and every band in bands { result.has(band.high) }
+  claim every i in 1..result.size { result[i - 1] < result[i] }
+
   lowest = bands[0].low
   highest = bands[bands.size - 1].high
   var found: List<Frequency> = [lowest]

@@ -31,3 +31,13 @@ test "a mistake in the bands is refused" {
   expect points(each("100 100 1", "20 10.000 1")) fails BadTolerance.backward(1)
   expect points(each("20 100 1\n101 200 1", "20 100 1\n99 200 1")) fails BadTolerance.gap(2)
 }
+
+test "any band is read exactly, and a fourth decimal never loosens it" (
+  a: Frequency,
+  b: Frequency,
+  limit: Limit,
+) {
+  if a == b { return }
+  grid = points("{min(a, b)} {max(a, b)} {limit}{each("", "9")}")
+  expect grid.first() == (min(a, b), limit) and grid.last() == (max(a, b), limit)
+}
