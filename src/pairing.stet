@@ -27,6 +27,21 @@ pub fn pick(microphones: [Calibration], points: Grid) -> Picks {
     within_tolerance(pair.first.microphone, pair.second.microphone, points)
   }
 
+  // The lists hold the microphones that were given, unchanged, and no others.
+  claim every pair in result.pairs {
+    microphones.has(pair.first.microphone) and microphones.has(pair.second.microphone)
+  }
+
+  claim every unit in result.unpaired { microphones.has(unit.microphone) }
+
+  // Each of those is either paired or listed once as unpaired, and never both.
+  claim every microphone in microphones {
+    is_paired(microphone.serial.key, result.pairs)
+      != is_listed(microphone.serial.key, result.unpaired)
+  }
+
+  claim are_distinct(result.unpaired)
+
   units = hardest_first(microphones, points)
   edges = Graph.parallel_filled_by(units.size, (matches, node) => {
     for other, unit in units {
@@ -40,12 +55,7 @@ pub fn pick(microphones: [Calibration], points: Grid) -> Picks {
     margin_of(units[a].microphone, units[b].microphone, points).spare.units
   })
 
-  var unpaired = List<Unit>()
-  for node, unit in units {
-    if chosen.partners[node] is none { unpaired.push(unit) }
-  }
-
-  Picks { pairs: list_pairs(units, chosen, points), unpaired }
+  Picks { pairs: list_pairs(units, chosen, points), unpaired: list_unpaired(units, chosen) }
 }
 
 spec fn within_tolerance(a: Calibration, b: Calibration, points: Grid) -> Bool {
@@ -59,6 +69,14 @@ spec fn within_tolerance(a: Calibration, b: Calibration, points: Grid) -> Bool {
 
 spec fn Unit.key(self) -> Str { @microphone.serial.key }
 spec fn Pair.has(self, key: Str) -> Bool { @first.key() == key or @second.key() == key }
+
+spec fn is_paired(key: Str, pairs: [Pair]) -> Bool {
+  any pair in pairs { pair.has(key) }
+}
+
+spec fn is_listed(key: Str, units: [Unit]) -> Bool {
+  any unit in units { unit.key() == key }
+}
 
 spec fn are_disjoint(pairs: [Pair]) -> Bool {
   every i, pair in pairs {
@@ -102,6 +120,8 @@ fn margin_of(a: Calibration, b: Calibration, points: Grid) -> Margin {
 // Microphones that are equally hard to match keep their order.
 fn hardest_first(microphones: [Calibration], points: Grid) -> List<Unit> {
   claim if calibration.have_distinct_serials(microphones) { are_distinct(result) }
+  claim every unit in result { microphones.has(unit.microphone) }
+  claim every microphone in microphones { is_listed(microphone.serial.key, result) }
 
   counts = match_counts(microphones, points)
   var units = List<Unit>()
@@ -134,6 +154,13 @@ fn list_pairs(units: [Unit], chosen: Matching, points: Grid) -> List<Pair> {
     within_tolerance(pair.first.microphone, pair.second.microphone, points)
   }
 
+  claim every pair in result { units.has(pair.first) and units.has(pair.second) }
+  claim if are_distinct(units) {
+    every node, unit in units {
+      is_paired(unit.key(), result) == (chosen.partners[node] is not none)
+    }
+  }
+
   var pairs = List<Pair>()
   for node, first in units {
     // A pair is listed when its first node is reached, so the others' microphones are still unused.
@@ -142,6 +169,12 @@ fn list_pairs(units: [Unit], chosen: Matching, points: Grid) -> List<Pair> {
         if chosen.partners[later] is some(other) and other >= node {
           every pair in pairs { not pair.has(units[later].key()) }
         }
+      }
+    }
+
+    invariant if are_distinct(units) {
+      every i, unit in units {
+        is_paired(unit.key(), pairs) == (chosen.partners[i] is some(other) and min(i, other) < node)
       }
     }
 
@@ -162,4 +195,27 @@ fn list_pairs(units: [Unit], chosen: Matching, points: Grid) -> List<Pair> {
   }
 
   pairs
+}
+
+fn list_unpaired(units: [Unit], chosen: Matching) -> List<Unit> {
+  require chosen.partners.size == units.size
+  claim every unit in result { units.has(unit) }
+  claim if are_distinct(units) {
+    are_distinct(result) and every node, unit in units {
+      is_listed(unit.key(), result) == (chosen.partners[node] is none)
+    }
+  }
+
+  var unpaired = List<Unit>()
+  for node, unit in units {
+    invariant if are_distinct(units) {
+      every i, other in units {
+        is_listed(other.key(), unpaired) == (i < node and chosen.partners[i] is none)
+      }
+    }
+
+    if chosen.partners[node] is none { unpaired.push(unit) }
+  }
+
+  unpaired
 }
