@@ -123,6 +123,15 @@ fn hardest_first(microphones: [Calibration], points: Grid) -> List<Unit> {
   claim every unit in result { microphones.has(unit.microphone) }
   claim every microphone in microphones { is_listed(microphone.serial.key, result) }
 
+  // The order of service goes by how many possible partners each microphone really has.
+  claim every i in 1..result.size { result[i - 1].match_count <= result[i].match_count }
+  claim every unit in result {
+    any index, microphone in microphones {
+      unit.microphone == microphone
+        and unit.match_count == matches_among(microphones, index, microphones.size, points)
+    }
+  }
+
   counts = match_counts(microphones, points)
   var units = List<Unit>()
   for index, microphone in microphones {
@@ -133,10 +142,36 @@ fn hardest_first(microphones: [Calibration], points: Grid) -> List<Unit> {
   units
 }
 
+// How many of the microphones before `end` are within tolerance of the one at `index`.
+spec fn matches_among(microphones: [Calibration], index: Int, end: Int, points: Grid) -> Int {
+  if not (0 <= index < microphones.size and 0 < end <= microphones.size) { return 0 }
+  last = end - 1
+  matches = last != index and within_tolerance(microphones[index], microphones[last], points)
+  matches_among(microphones, index, last, points) + if matches { 1 } else { 0 }
+}
+
 fn match_counts(microphones: [Calibration], points: Grid) -> List<Int> {
+  claim result.size == microphones.size
+  claim every index, count in result {
+    count == matches_among(microphones, index, microphones.size, points)
+  }
+
   var counts = List.filled(microphones.size, 0)
   for a in 0..microphones.size {
+    invariant every i, count in counts {
+      count == matches_among(microphones, i, if i < a { a } else { 0 }, points)
+    }
+
     for b in 0..a {
+      invariant every i, count in counts {
+        count == matches_among(
+          microphones,
+          i,
+          if i < b { a + 1 } else if i < a { a } else if i == a { b } else { 0 },
+          points,
+        )
+      }
+
       if is_match(microphones[a], microphones[b], points) {
         counts[a] += 1
         counts[b] += 1

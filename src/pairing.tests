@@ -1,3 +1,4 @@
+import random
 import ./batch { Batch }
 import ./sheet { Sheet }
 
@@ -55,11 +56,14 @@ test "no microphones, or one, make no pairs" {
 type Quarters = Int where 0 <= it <= 9
 type SmallBatch = List<(Quarters, Quarters)> where it.size <= 20
 
+fn picks_in_quarters(quarters: [(Quarters, Quarters)]) -> Picks {
+  picks_of(quarters.map(((low, high)) => (Decibels.units(250 * low), Decibels.units(250 * high))))
+}
+
 test "each microphone is listed once, and none waits for the sake of an easier one" (
   quarters: SmallBatch,
 ) {
-  picks =
-    picks_of(quarters.map(((low, high)) => (Decibels.units(250 * low), Decibels.units(250 * high))))
+  picks = picks_in_quarters(quarters)
   paired = picks.pairs.flat_map(pair => [pair.first, pair.second])
   expect (paired + picks.unpaired).map(unit => unit.number()).sorted()
     == List.filled_by(quarters.size, index => Int(index))
@@ -87,4 +91,36 @@ test "each microphone is listed once, and none waits for the sake of an easier o
 
 fn are_close(a: (Quarters, Quarters), b: (Quarters, Quarters)) -> Bool {
   (a.0 - b.0).abs() <= 4 and (a.1 - b.1).abs() <= 2
+}
+
+// Tries every way to pair these microphones, and returns the best set of paired ones: the first
+// counts most, and so on.
+fn best_served(levels: [(Quarters, Quarters)], from: Size, served: [Bool]) -> List<Bool> {
+  if from == levels.size { return copy served }
+  var best = best_served(levels, from + 1, served)
+  for other in from + 1..levels.size {
+    if served[from] or served[other] or not are_close(levels[from], levels[other]) { continue }
+    var more = copy served
+    more[from] = true
+    more[other] = true
+    found = best_served(levels, from + 1, more)
+    if found > best { best = found }
+  }
+
+  best
+}
+
+test "no other choice of pairs serves the hard ones better" {
+  var rng = random.new(3)
+  for _ in 0..300 {
+    // With one digit, the serial numbers' order as text is their order in the list.
+    count = rng.below(10)
+    quarters = List.filled_by(count, _ => (Quarters(rng.below(10)), Quarters(rng.below(10))))
+    order = List
+      .filled_by(count, index => Int(index))
+      .sorted_by(index => quarters.count(other => are_close(quarters[index], other)))
+    pairs = picks_in_quarters(quarters).numbers()
+    expect order.map(index => pairs.any(((a, b)) => a == index or b == index))
+      == best_served(order.map(index => quarters[index]), 0, List.filled(count, false))
+  }
 }
