@@ -9,12 +9,49 @@ pub data SetAside { file: Text, reason: Text }
 
 pub type Batch {
   pub readonly points: Grid,
-  corrections: Corrections = Map(),
+  pub readonly corrections: Corrections = Map(),
   first_files: Map<Text, Text> = Map(),  // By serial key, including files that were set aside.
   accepted: Map<Text, Calibration> = Map(),
   pub readonly set_aside: List<SetAside> = [],
+  pub readonly sheets: ProofOnly<List<Sheet>> = proof_only([]),  // Every measurement so far.
 }
-  claim every key, microphone in @accepted { microphone.serial.key == key }
+  claim every key, microphone in @accepted {
+    microphone.serial.key == key and @first_files.has(key)
+  }
+
+  // Each microphone is just what `calibrate` made of one of the files.
+  claim every _, microphone in @accepted {
+    any sheet in @sheets { is_made_from(microphone, sheet, @corrections, @points) }
+  }
+
+  // No other file, even a damaged one, has its serial number.
+  claim every i, sheet in @sheets {
+    if serial_key(sheet) is some(key) {
+      @first_files.has(key) and every j in 0..i {
+        if serial_key(@sheets[j]) == key { not @accepted.has(key) }
+      }
+    }
+  }
+
+  // A serial number only counts as taken if a file had it.
+  claim every key, _ in @first_files {
+    any sheet in @sheets { serial_key(sheet) == key }
+  }
+
+spec fn is_made_from(
+  microphone: Calibration,
+  sheet: Sheet,
+  corrections: Corrections,
+  points: Grid,
+) -> Bool {
+  Measurement.read(sheet) returns measurement
+    and calibration.calibrate(measurement, corrections, points) returns made
+    and made == microphone
+}
+
+spec fn serial_key(sheet: Sheet) -> Text? {
+  if header.required_name(sheet, :serial) returns serial { serial.key } else { none }
+}
 
 pub type Refusal = second_correction(rig: Name) | same_serial(other_file: Text) | serial_too_long
 
@@ -34,6 +71,18 @@ pub fn Batch.new(take points: Grid) -> Batch { Batch { points } }
 
 // Add all the corrections before any measurement.
 pub fn Batch.add_correction(edit self, sheet: Sheet) {
+  require @accepted.is_empty()
+
+  // A correction is kept under the name of its own rig, and replaces no other.
+  claim if succeeds {
+    @corrections.get(header.required_name(sheet, :rig).key) == response.read_correction(sheet)
+  }
+
+  claim every key, correction in old @corrections { @corrections.get(key) == correction }
+  claim every key, _ in @corrections {
+    (old @corrections).has(key) or key == header.required_name(sheet, :rig).key
+  }
+
   rig = header.required_name(sheet, :rig)
   if @corrections.has(rig.key) { fail Refusal.second_correction(rig) }
   @corrections[rig.key] = response.read_correction(sheet)
@@ -41,10 +90,30 @@ pub fn Batch.add_correction(edit self, sheet: Sheet) {
 
 // A file that can't be used is set aside, so that it doesn't hold up the others.
 pub fn Batch.add_measurement(edit self, file: Str, sheet: Sheet) {
+  claim @sheets == old @sheets + [sheet]
+  claim @points == old @points and identical(@corrections, old @corrections)
+
+  // No file goes missing: each is either used or set aside.
+  claim @accepted.size + @set_aside.size == old @accepted.size + old @set_aside.size + 1
+
+  // A good file with a new serial number is used.
+  claim if Measurement.read(sheet) returns measurement
+      and calibration.calibrate(measurement, old @corrections, old @points) returns made
+      and not (old @first_files).has(made.serial.key)
+      and made.file_name().size <= max_file_name_bytes {
+    @accepted.get(made.serial.key) == made
+  }
+
+  // It leaves the other serial numbers' microphones as they were.
+  claim every key, microphone in old @accepted {
+    serial_key(sheet) == key or @accepted.get(key) == microphone
+  }
+
   @accept(file, sheet) catch e { @set_aside.push(SetAside { file, reason: "{e}" }) }
 }
 
 fn Batch.accept(edit self, file: Str, sheet: Sheet) {
+  @sheets = proof_only(@sheets + [sheet])
   serial = header.required_name(sheet, :serial)
 
   // Nothing says which of two files is right, so neither is used, even if one of them is damaged.
@@ -65,6 +134,10 @@ fn Batch.accept(edit self, file: Str, sheet: Sheet) {
 // They're in order of serial number, so that results don't depend on the order of the files.
 pub fn Batch.microphones(self) -> List<Calibration> {
   claim calibration.have_distinct_serials(result)
+  claim is_permutation(result, @accepted.values())
+  claim every microphone in result {
+    any sheet in @sheets { is_made_from(microphone, sheet, @corrections, @points) }
+  }
 
   @accepted.values().sorted_by(microphone => microphone.serial.key[..])
 }

@@ -1,3 +1,5 @@
+import ./curve
+
 fn batch_of(files: [Str]) -> Batch {
   var batch = Batch(grid.from_tolerance(Sheet("500 1000 1"), 1))
   batch.add_correction(Sheet("Rig: East\n500 1\n1000 1"))
@@ -55,4 +57,31 @@ test "a damaged file is either used or set aside" (position: u16, new_byte: u8?)
   var batch = batch_of([])
   batch.add_measurement("file", Sheet(contents))
   expect batch.microphones().size + batch.set_aside.size == 1
+}
+
+type Serial = a | b | c
+type State = raw | corrected | damaged
+type Files = List<(Serial, State)> where it.size <= 6
+
+test "a batch has the good files whose serial number no other has, each with its own curve" (
+  files: Files,
+) {
+  var texts = List<Text>(), expected = List<(Text, curve.Decibels)>()
+  for index, (serial, state) in files {
+    (mark, level) = match state {
+      :raw => ("no", index - 1)
+      :corrected => ("yes", index)
+      :damaged => ("?", 0)
+    }
+
+    texts.push("Serial: {serial.name}\nRig: East\nCorrected: {mark}\n500 {index} 0\n1000 0 0")
+    if state != :damaged and files.count(file => file.0 == serial) == 1 {
+      expected.push((serial.name, curve.Decibels.units(1000 * level)))
+    }
+  }
+
+  batch = batch_of(texts.map(text => text[..]))
+  expect batch.microphones().map(each => (each.serial.text, curve.Decibels(each.readings[0].level)))
+    == expected.sorted_by(each => each.0[..])
+  expect Set.of(batch.set_aside.map(entry => entry.file)).size == files.size - expected.size
 }

@@ -37,6 +37,14 @@ pub Uncalibrated is Shown {
 }
 
 pub fn Measurement.read(sheet: Sheet) -> Measurement {
+  // The mark that `calibrate` goes by is the one in this file's header, beside these readings.
+  claim if succeeds {
+    result.is_corrected == header.is_corrected(sheet)
+      and result.serial == header.required_name(sheet, :serial)
+      and result.rig == header.optional_name(sheet, :rig)
+      and result.response == response.read_measured(sheet)
+  }
+
   Measurement {
     serial: header.required_name(sheet, :serial),
     rig: header.optional_name(sheet, :rig),
