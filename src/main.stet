@@ -27,6 +27,19 @@ Options is cli.Cli {
   measurements as "MEASUREMENTS"
 }
 
+// What's saved is the report on the batch that was read, and on the pairs that were picked from all
+// of its microphones, on its own grid.
+claim before save_results(_, files) {
+  last read_batch returned collected
+    and last pairing.pick(microphones, points) returned picks
+    and microphones == collected.microphones()
+    and points == collected.points
+    and files == report.files(collected, microphones, picks)
+}
+
+// Nothing is written or removed in any other way.
+claim never uses files except [files.read, save_results]
+
 type BadInput { message: Text }
 
 // Lists the files that were named, and the visible files directly inside the folders that were.
@@ -49,6 +62,25 @@ fn files_in(named: [cli.File]) -> List<Path> {
 }
 
 fn read_batch(options: Options) -> Batch {
+  // The grid is the one that the tolerance file and the options ask for.
+  claim before grid.from_tolerance(bands, per_octave) {
+    last io.read(path, _) returned contents
+      and path == options.tolerance.path()
+      and bands == Sheet(contents)
+      and per_octave == options.points_per_octave
+  }
+
+  claim if succeeds {
+    last grid.from_tolerance returned made and result.points == made
+  }
+
+  // A measurement is what was read from the file that it's listed as.
+  claim before Batch.add_measurement(_, file, measured) {
+    last io.read(path, _) returned contents
+      and file == path.display()
+      and measured == Sheet(contents)
+  }
+
   tolerance = Sheet(io.read(options.tolerance.path()))
   points = grid.from_tolerance(tolerance, options.points_per_octave) catch e {
     fail BadInput { message: "{options.tolerance.text()}: {e}" }
@@ -73,6 +105,13 @@ fn read_batch(options: Options) -> Batch {
 
 // The folder appears whole or not at all, and is never mixed with an earlier run's results.
 fn save_results(folder: Path, files: [OutputFile]) {
+  claim never uses files except [
+    file_trees.save_tree_with,
+    file_trees.TreeWriter.add_folder,
+    file_trees.TreeWriter.add_file,
+  ]
+  claim before file_trees.save_tree_with(to, how, _) { to == folder and not how.replace_target }
+
   options = system.TreeOptions {
     max_total_bytes: Size.largest(),
     max_entries: Size.largest(),

@@ -11,6 +11,13 @@ pub const calibration_folder = "calibration"
 pub data OutputFile { name: Text, contents: Text }
 
 pub fn files(collected: Batch, microphones: [Calibration], picks: Picks) -> List<OutputFile> {
+  // Each microphone's curve goes into the file that's named after it, and then come the lists.
+  claim result.size == microphones.size + 3
+  claim every i, microphone in microphones {
+    result[i].name == "{calibration_folder}/{microphone.file_name()}"
+      and result[i].contents == microphone.file_contents()
+  }
+
   var output = microphones.map(microphone => OutputFile {
     name: "{calibration_folder}/{microphone.file_name()}",
     contents: microphone.file_contents(),
