@@ -18,6 +18,9 @@ pub fn files(collected: Batch, microphones: [Calibration], picks: Picks) -> List
       and result[i].contents == microphone.file_contents()
   }
 
+  // No cell of the lists would run as a formula.
+  claim every i in microphones.size..result.size { csv.is_formula_free(result[i].contents) }
+
   var output = microphones.map(microphone => OutputFile {
     name: "{calibration_folder}/{microphone.file_name()}",
     contents: microphone.file_contents(),
