@@ -81,6 +81,11 @@ fn read_batch(options: Options) -> Batch {
       and measured == Sheet(contents)
   }
 
+  // The batch gets as many measurements as were found.
+  claim if succeeds {
+    last files_in returned found and result.sheets.size == found.size
+  }
+
   tolerance = Sheet(io.read(options.tolerance.path()))
   points = grid.from_tolerance(tolerance, options.points_per_octave) catch e {
     fail BadInput { message: "{options.tolerance.text()}: {e}" }
