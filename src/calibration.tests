@@ -64,3 +64,36 @@ test "a calibration file comes through another run unchanged" (
   first = calibrated("Serial: Æ 1\nRig: East\n400 {low} {phase}\n2500 {high} 0")
   expect calibrated(first) == first
 }
+
+// Pieces that mean something in a header, and so might be misread when a name is written back.
+const name_pieces = [
+  "A",
+  "ø",
+  " ",
+  "\u{a0}",
+  "\t",
+  "\r",
+  "\u{c}",
+  "\"",
+  ":",
+  ";",
+  "*",
+  ".",
+  "Corrected",
+  "no",
+]
+
+type Pieces = List<u8> where it.size <= 6
+
+fn name_from(pieces: Pieces) -> Text {
+  pieces.map(piece => name_pieces[Int(piece) % name_pieces.size]).join("")
+}
+
+test "no name makes a calibration file lose its mark, or its microphone" (
+  serial: Pieces,
+  rig: Pieces,
+) {
+  text = "Serial: {name_from(serial)}\nRig: {name_from(rig)}\nCorrected: yes\n{sweep}"
+  first = calibrated(text) catch header.BadHeader(_) { return }
+  expect calibrated(first) == first
+}

@@ -14,6 +14,13 @@ test "a name is found however its line is written" {
   expect required_name(Sheet("MÅLESTAND: Øst"), :rig).key == "øst"
 }
 
+test "every label of a serial number or a rig is known" {
+  serial = each("Serial", "Serial number", "Serial no.", "S/N", "Serienummer", "Serienr.")
+  rig = each("Rig", "Test rig", "Målestand")
+  text = "{serial}: 7\n{rig}: Vest"
+  expect serial_in(text) == "7" and required_name(Sheet(text), :rig).text == "Vest"
+}
+
 test "a name that's missing or in doubt is refused" {
   expect serial_in(each("", "Serial:", "Reference serial: 9")) fails BadHeader.missing(:serial)
   expect serial_in("Serial: 1\nSerial: 2") fails BadHeader.contradiction(2, :serial)

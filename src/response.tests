@@ -14,6 +14,10 @@ test "extra digits are rounded, and phase is wrapped" {
   expect measured("19.999999999999996 -1.50004 -710") == [low]
 }
 
+test "a reading is rounded to the nearest, from either side" {
+  expect measured(each("19.9999996 -1.5004 9.9996", "20.0000004 -1.4996 10.0004")) == [low]
+}
+
 test "only a correction may leave out the phase, and then on every line" {
   expect read_correction(Sheet("20 -1,5")).readings == [Reading { ..low, phase: 0 }]
   expect read_correction(Sheet("20 -1,5 10")).readings == [low]
