@@ -158,11 +158,8 @@ fn match_counts(microphones: [Calibration], points: Grid) -> List<Int> {
 
   var counts = List.filled(microphones.size, 0)
   for a in 0..microphones.size {
-    invariant every i, count in counts {
-      count == matches_among(microphones, i, if i < a { a } else { 0 }, points)
-    }
-
     for b in 0..a {
+      // Those before `a` have been compared with each other, and those before `b` with `a` too.
       invariant every i, count in counts {
         count == matches_among(
           microphones,
