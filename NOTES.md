@@ -3,6 +3,8 @@
 ## Open questions about the spec
 - **What do the rigs' headers really say?** The spec has no sample file. The program looks for the
   serial number, the rig and the corrected mark under the English and Danish names in README.md.
+- **Should `Corrected: no` win over a line such as `Correction: applied`?** It does, since a rig may
+  just name its correction file. If a rig writes both, its files are corrected twice.
 - **Does phase count towards a match?** The spec names one tolerance. It's taken to be in dB, so
   phase is corrected and written out, but not compared.
 - **Should curves be aligned, say at 1 kHz, before they're compared?** They aren't, so a difference
@@ -42,4 +44,5 @@
 - In a folder, hidden files and subfolders are skipped, and a link that leads out of it stops the run.
 - A calibration file's name has %XX for anything but ASCII letters, digits and `- . _ ~`, and for a
   leading dot. A serial number is set aside if that name would be over 255 bytes.
-- In the CSV files, a cell that a spreadsheet could run as a formula begins with `'`.
+- In the CSV files, a cell that a spreadsheet could run as a formula begins with `'`. So does
+  such a part of a cell, after a comma, a semicolon or a tab.
