@@ -90,6 +90,16 @@ test "a file whose corrected mark was left blank isn't calibrated or paired" wit
   })
 }
 
+test "a note that a file was corrected isn't overruled by its rig's no" with scenarios {
+  with_workshop(() => {
+    raw = "Serial: C3\nRig: East\nCorrected: no\n500 0 0\n2000 0 0\n"
+    write_file("c.txt", "{raw}*** ALREADY CORRECTED ***\n")
+    run = run_command("{setup} -o out in c.txt")
+    expect read_file("out/calibration/C3.txt") == none
+    expect run.exit_code == 1 and run.stderr.starts_with("micpair: set aside c.txt: line 6: ")
+  })
+}
+
 test "no serial number or file name runs as a formula in the lists" with scenarios {
   with_workshop(() => {
     for index, (serial, level) in [("+A1", 0), ("@SUM(A1)", 0), ("-A1", 5), ("7;=A1", 9)] {
