@@ -95,7 +95,7 @@ test "every word for corrected takes every answer" {
 
 test "marks that disagree are refused, in whatever words and order" {
   yes = "{each_corrected()}{each("", ": ja")}"
-  no = if each(true, false) { Text(each_uncorrected()) } else { "{each_corrected()}: no" }
+  no = each_no()
   expect mark_in("{no}\n{yes}") fails BadHeader.contradiction(2, :corrected)
   expect mark_in("{yes}\n20 0 0\n# {no}") fails BadHeader.contradiction(3, :corrected)
 }
@@ -119,4 +119,56 @@ test "each stem puts a header in doubt by itself" {
   line = each("Autocorrect on", "KORRIGERING: udført", "Korrigeret af Søren", "Med Korrektion")
   expect mark_in("Serial: 1\n{line}") fails BadHeader.unclear_mark(2)
   expect mark_in("20 0 0\n* {line}") fails BadHeader.unclear_mark(2)
+}
+
+fn each_no() -> Text {
+  if each(true, false) { Text(each_uncorrected()) } else { "{each_corrected()}: no" }
+}
+
+fn expect_refused_beside(no: Str, note: Str) {
+  for text in ["{no}\n{note}", "{note}\n{no}", "{no}\n20 0 0\n# {note}"] {
+    expect mark_in(text) fails BadHeader(_)
+  }
+}
+
+test "a no never wins over a word for corrected, whatever stands around that" {
+  no = each_no()
+  word = each_corrected()
+  for start in ["", "*** ", "* * ", "// ", "[", "Is", "Status: ", "Date: 1; ", "Do not edit: "] {
+    for end in ["", " ***", "]", "!", " yes", ",ja", " by Søren", ", do not correct again"] {
+      expect_refused_beside(no, "{start}{word}{end}")
+    }
+  }
+}
+
+test "a no never wins over a line that says that the correction was made" {
+  no = each_no()
+  for subject in ["Correction", "Referencekorrektion", "KORRIGERING"] {
+    for done in ["applied", "subtracted", "done", "anvendt", "UDFØRT", "trukket fra", "yes", "ja"] {
+      expect_refused_beside(no, "{subject}: {done}")
+    }
+  }
+}
+
+test "a no stands beside a line that agrees with it, or that's about something else" {
+  no = each_no()
+  for note in [
+    "Correction: east.txt",
+    "Correction: none",
+    "Correction needed: yes",
+    "Correction applied: no",
+    "Correction: not applied",
+    "No correction applied",
+    "Ingen korrektion anvendt",
+    "Not yet corrected",
+    "To be corrected with east.txt",
+    "Skal korrigeres",
+    "Data er ikke korrigeret",
+    "Hz;dB (uncorrected);degrees",
+    "Hz;dB (ukorrigeret);grader",
+    "Monteret korrekt: ja",
+    "Smoothing applied",
+  ] {
+    expect not mark_in("{no}\n{note}")
+  }
 }
