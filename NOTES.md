@@ -3,8 +3,9 @@
 ## Open questions about the spec
 - **What do the rigs' headers really say?** The spec has no sample file. The program looks for the
   serial number, the rig and the corrected mark under the English and Danish names in README.md.
-- **Should `Corrected: no` win over a line such as `Correction: applied`?** It does, since a rig may
-  just name its correction file. If a rig writes both, its files are corrected twice.
+- **Do the rigs or the staff have other words for "corrected"?** A file that only says `Calibrated: yes`
+  or `Reference subtracted` is corrected again. Such files could be set aside, but raw ones may use
+  those words about the rig.
 - **Does phase count towards a match?** The spec names one tolerance. It's taken to be in dB, so
   phase is corrected and written out, but not compared.
 - **Should curves be aligned, say at 1 kHz, before they're compared?** They aren't, so a difference
@@ -32,6 +33,9 @@
 - "Uncorrected", "Not corrected", "Ukorrigeret" and "Ikke korrigeret" alone on a line mean no. With
   an answer, which could be read either way, they set the file aside.
 - A clear mark settles other lines that only mention a correction, but not a mark that's unclear.
+- A file that's marked no is set aside if another line seems to say that it's corrected. Such a line has
+  "corrected" or "korrigeret", or says that a correction is applied, subtracted, done, anvendt, udført or
+  trukket fra, or is like `Correction: yes`. A plain denial, such as `No correction applied`, doesn't count.
 - A damaged row, a repeated or misplaced frequency, or a mix of decimal marks sets the file aside.
   Thousands separators aren't understood. Whatever stands above the first row of numbers is header.
 - A sweep may go up or down. A row at 0 Hz is left out.

@@ -41,6 +41,7 @@ pub type BadHeader =
   | unprintable(line: Int)
   | contradiction(line: Int, field: Field)
   | unclear_mark(line: Int)
+  | disputed_no(line: Int)
 
 pub BadHeader is Shown {
   fn text(self) -> Text {
@@ -49,6 +50,8 @@ pub BadHeader is Shown {
       :unprintable(line) => "line {line}: the name has a tab or a control character in it"
       :contradiction(line, field) => "line {line}: this contradicts an earlier {field.label} line"
       :unclear_mark(line) => "line {line}: can't tell if the file is corrected; write 'Corrected: yes' or 'Corrected: no'"
+      :disputed_no(line) =>
+        "line {line}: this seems to say that the file is corrected, but its mark says no"
     }
   }
 }
@@ -86,13 +89,19 @@ pub fn is_corrected(sheet: Sheet) -> Bool {
       or (not result and every line in sheet.header { not mentions_correction(line) })
   }
 
-  // A file is only refused for a mark that's unclear, marks that disagree, or a mention with no
-  // mark.
+  // Whatever its marks are, a file isn't passed on for correction if a line says that that's done.
+  claim if succeeds and not result {
+    every line in sheet.header { not seems_corrected(line) }
+  }
+
+  // A file is only refused for a mark that's unclear, marks that disagree, a no that another line
+  // disputes, or a mention with no mark.
   claim if every line in sheet.header { mark_on(line) succeeds } {
     spec says_yes = any line in sheet.header { mark_on(line) == true }
     spec says_no = any line in sheet.header { mark_on(line) == false }
     spec is_mentioned = any line in sheet.header { mentions_correction(line) }
-    fails == if says_yes or says_no { says_yes and says_no } else { is_mentioned }
+    spec is_disputed = any line in sheet.header { seems_corrected(line) }
+    fails == if says_yes { says_no } else if says_no { is_disputed } else { is_mentioned }
   }
 
   var found: Bool? = none
@@ -107,6 +116,11 @@ pub fn is_corrected(sheet: Sheet) -> Bool {
     mark = mark_on(line) else continue
     if found == (not mark) { fail BadHeader.contradiction(line.number, :corrected) }
     found = mark
+  }
+
+  // Whoever corrects a file may add a note, and leave the rig's no as it was.
+  if found == false and sheet.header.first_where(seems_corrected) is some(line) {
+    fail BadHeader.disputed_no(line.number)
   }
 
   if found is some(mark) { return mark }
@@ -132,6 +146,36 @@ fn mark_on(line: Line) -> Bool? {
 fn mentions_correction(line: Line) -> Bool {
   text = line.text.lower_ascii()
   correction_stems.any(stem => text.contains(stem))
+}
+
+const correction_nouns = ["correction", "korrektion", "korrigering"]
+const done_words = ["applied", "subtracted", "done", "anvendt", "udført", "trukket", "fratrukket"]
+const denials = ["not", "not yet", "not been", "to be", "no correction", "ikke", "ingen korrektion"]
+
+// Whether a line says, in its own words, that the correction has been made.
+fn seems_corrected(line: Line) -> Bool { mentions_correction(line) and says_done(line.text) }
+
+fn says_done(text: Str) -> Bool {
+  lower = unicode.lower(text)
+  words = unicode
+    .split_where(lower, c => not (unicode.is_letter(c) or c.is_digit()))
+    .filter(word => not word.is_empty())
+  for at, word in words {
+    answer = if at + 2 == words.size { yes_or_no(words[at + 1]) } else { none }
+    if answer == true and correction_nouns.any(noun => word.ends_with(noun)) { return true }
+    if means_done(word) and answer != false and not ends_with_denial(words[..at]) { return true }
+  }
+
+  false
+}
+
+fn means_done(word: Str) -> Bool {
+  if word.contains("uncorrected") or word.contains("ukorrigeret") { return false }
+  word.contains("corrected") or word.contains("korrigeret") or done_words.has(word)
+}
+
+fn ends_with_denial(words: [Str]) -> Bool {
+  [1, 2].any(count => denials.has(words.last_items(count).join(" ")))
 }
 
 const separators = ascii_set(":=;\t")

@@ -144,7 +144,10 @@ test "a no never wins over a word for corrected, whatever stands around that" {
 test "a no never wins over a line that says that the correction was made" {
   no = each_no()
   for subject in ["Correction", "Referencekorrektion", "KORRIGERING"] {
-    for done in ["applied", "subtracted", "done", "anvendt", "UDFØRT", "trukket fra", "yes", "ja"] {
+    for done in [
+      "applied", "subtracted", "done", "anvendt", "UDFØRT", "trukket fra", "fratrukket", "yes",
+      "ja",
+    ] {
       expect_refused_beside(no, "{subject}: {done}")
     }
   }
@@ -160,6 +163,7 @@ test "a no stands beside a line that agrees with it, or that's about something e
     "Correction: not applied",
     "No correction applied",
     "Ingen korrektion anvendt",
+    "This has not been corrected",
     "Not yet corrected",
     "To be corrected with east.txt",
     "Skal korrigeres",
