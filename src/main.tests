@@ -100,6 +100,22 @@ test "a note that a file was corrected isn't overruled by its rig's no" with sce
   })
 }
 
+test "a correction's decimals aren't taken for its phase" with scenarios {
+  with_workshop(() => {
+    write_file("rigs/north.txt", "Rig: North\n500, 1,9\n2000, 1,9\n")
+    write_file("c.txt", "Serial: C3\nRig: North\n500 1 0\n2000 1 0\n")
+    expect run_command("{setup} -o out in/a.txt c.txt")
+      == CommandResult { stdout: "0 pairs, 2 microphones unpaired, 0 files set aside\n" }
+    expect (try read_file("out/calibration/C3.txt")).ends_with("\n2000\t-0.900\t0.000\n")
+
+    write_file("rigs/north.txt", "Rig: North\n500,1,9\n2000,1,9\n")
+    expect run_command("{setup} -o again in/a.txt c.txt") == failure(
+      2,
+      "rigs/north.txt: can't tell if a comma is a decimal mark; put semicolons between the numbers",
+    )
+  })
+}
+
 test "no serial number or file name runs as a formula in the lists" with scenarios {
   with_workshop(() => {
     for index, (serial, level) in [("+A1", 0), ("@SUM(A1)", 0), ("-A1", 5), ("7;=A1", 9)] {
