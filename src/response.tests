@@ -42,3 +42,21 @@ test "any reading is read back exactly, with either decimal mark" (reading: Read
   expect measured(row) == [reading]
   expect measured(row.replace(".", ",")) == [reading]
 }
+
+test "a correction is read as it was meant, or refused if its commas could mean two things" {
+  frequency: Frequency = each(20, 31.5)
+  level: Level = each(0, 2, -1.5, 0.05)
+  phase: curve.Phase? = each(none, 9, -0.5)
+  mark = each(".", ",")
+  separator = each(" ", "\t", ";", "; ", ",", ", ", " ,", " , ", ",\t")
+
+  var cells: List<Text> = ["{frequency}", "{level}"]
+  if phase is some(angle) { cells.push("{angle}") }
+  row = cells.map(cell => cell.without_trailing_zeros().replace(".", mark)).join(separator)
+  if separator == "," and not row.has('.') and row.count(",") > 1 {
+    expect read_correction(Sheet(row)) fails BadResponse(_)
+  } else {
+    expect read_correction(Sheet(row)).readings
+      == [Reading { frequency, level, phase: phase else 0 }]
+  }
+}
