@@ -38,6 +38,8 @@
   trukket fra, or is like `Correction: yes`. A plain denial, such as `No correction applied`, doesn't count.
 - A damaged row, a repeated or misplaced frequency, or a mix of decimal marks sets the file aside.
   Thousands separators aren't understood. Whatever stands above the first row of numbers is header.
+- `500, 1,9` is two numbers. A correction whose rows are all like `500,1,9` stops the run, since the 9
+  could be a decimal or a phase. In a measurement, which always has a phase, that's three numbers.
 - A sweep may go up or down. A row at 0 Hz is left out.
 - Frequencies go up to 10 MHz, and are rounded to 0.000001 Hz. Levels are within ±1000 dB.
 - Levels and phases are rounded to 0.001 when they're read and on the grid, and a tolerance is rounded

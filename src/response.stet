@@ -9,6 +9,7 @@ pub table Columns | description: Str {
 
 pub type BadResponse =
   | no_readings
+  | unclear_commas
   | wrong_columns(line: Int, expected: Columns)
   | out_of_range(line: Int, quantity: Quantity)
   | out_of_order(line: Int)
@@ -19,6 +20,8 @@ pub BadResponse is Shown {
   fn text(self) -> Text {
     match self {
       :no_readings => "there are no readings"
+      :unclear_commas =>
+        "can't tell if a comma is a decimal mark; put semicolons between the numbers"
       :wrong_columns(line, expected) => "line {line}: expected {expected.description}"
       :out_of_range(line, quantity) => "line {line}: the {quantity.name} is out of range"
       :out_of_order(line) => "line {line}: the frequency is repeated or out of order"
@@ -31,7 +34,11 @@ pub fn read_measured(sheet: Sheet) -> Curve { curve_of(sheet.rows(), :with_phase
 // A reference is often calibrated for level alone, and then leaves the phase as it was measured.
 pub fn read_correction(sheet: Sheet) -> Curve {
   rows = sheet.rows()
-  lacks_phase = rows.first() is some(first) and first.numbers.size == 2
+  first = rows.first() else fail BadResponse.no_readings
+  lacks_phase = first.numbers.size == 2
+
+  // What looks like a phase could be the level's decimals.
+  if not lacks_phase and sheet.has_only_commas() { fail BadResponse.unclear_commas }
   curve_of(rows, if lacks_phase { :without_phase } else { :with_phase })
 }
 

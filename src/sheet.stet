@@ -58,6 +58,13 @@ pub fn Sheet.rows(self) -> List<Row> {
   rows
 }
 
+const clear_punctuation = ascii_set(".; \t")
+
+// Whether the rows are all like "500,1,9", where nothing shows if a comma is a decimal mark.
+pub fn Sheet.has_only_commas(self) -> Bool {
+  @body.all(line => line.text.trim().find_in(clear_punctuation) is none)
+}
+
 // Older rigs write Danish letters in Latin-1.
 fn decode(contents: [u8]) -> Text {
   bytes = contents.strip_prefix("\u{feff}") else contents
@@ -67,22 +74,27 @@ fn decode(contents: [u8]) -> Text {
 // A row's numbers, and which decimal marks it shows that the file uses.
 data Cells { numbers: List<F64>, has_points: Bool, has_commas: Bool }
 
-// Commas only separate cells if the row makes no sense with them as decimal marks.
+// Commas only separate cells if the row makes no sense with them as decimal marks. Those that have
+// a space beside them are tried first, so "500, 1,9" is two cells.
 fn split_cells(row: Str) -> Cells? {
   text = row.trim()
-  cells = if text.has(';') { text.trim_suffix(";").split(';').list() } else { text.words().list() }
-  if parse_numbers(cells) is some(numbers) {
-    return Cells { numbers, has_points: text.has('.'), has_commas: text.has(',') }
-  }
+  if text.has(';') { return parse_cells(text.trim_suffix(";").split(';').list()) }
 
-  Cells { numbers: try parse_numbers(text.split(',').list()), has_points: true, has_commas: false }
+  words = text.words().list()
+  parse_cells(words)
+    else parse_cells(words.join(" ").replace(" ,", ", ").split_text(", "))
+    else Cells { ..try parse_cells(text.split(',').list()), has_points: true }
 }
 
-fn parse_numbers(cells: [Str]) -> List<F64>? {
+fn parse_cells(cells: [Str]) -> Cells? {
   if cells.size < 2 { return none }
   var numbers = List<F64>()
   for cell in cells { numbers.push(try parse_number(cell.trim())) }
-  numbers
+  Cells {
+    numbers,
+    has_points: cells.any(cell => cell.has('.')),
+    has_commas: cells.any(cell => cell.has(',')),
+  }
 }
 
 fn parse_number(cell: Str) -> F64? {
