@@ -116,6 +116,14 @@ test "a correction's decimals aren't taken for its phase" with scenarios {
   })
 }
 
+test "a band whose start was left blank isn't skipped" with scenarios {
+  with_workshop(() => {
+    write_file("tolerance.txt", "500;1000;0,5\n;2000;0,5\n")
+    expect run_command("{setup} -o out in")
+      == failure(2, "tolerance.txt: line 2: expected a row of numbers")
+  })
+}
+
 test "no serial number or file name runs as a formula in the lists" with scenarios {
   with_workshop(() => {
     for index, (serial, level) in [("+A1", 0), ("@SUM(A1)", 0), ("-A1", 5), ("7;=A1", 9)] {
