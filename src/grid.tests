@@ -41,3 +41,10 @@ test "any band is read exactly, and a fourth decimal never loosens it" (
   grid = points("{min(a, b)} {max(a, b)} {limit}{each("", "9")}")
   expect grid.first() == (min(a, b), limit) and grid.last() == (max(a, b), limit)
 }
+
+test "whichever cell of whichever band is blank, the tolerance is refused" {
+  var bands: List<List<Str>> = [["20", "100", "1"], ["100", "800", "0.5"], ["800", "2000", "2"]]
+  bands[each(0..3)][each(0..3)] = ""
+  separator = each(" ", "\t", ";", "; ", ",", ", ")
+  expect points(bands.map(cells => cells.join(separator)).join("\n")) fails
+}

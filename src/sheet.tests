@@ -45,3 +45,18 @@ test "Danish letters are read from UTF-8 and from Latin-1" {
   expect header_of("\u{feff}Målestand: Ø") == ["Målestand: Ø"]
   expect header_of(['M', 0xe5, 'l', ' ', 0xd8]) == ["Mål Ø"]
 }
+
+test "whichever cell is blank, a row after the first isn't skipped" {
+  var cells: List<Str> = ["30", "1.5", "9"]
+  cells.truncate(each(2, 3))
+  separator = each(" ", "\t", ";", "; ", ",", ", ")
+  end = if separator == ";" { each("", ";") } else { "" }
+  whole = "{cells.join(separator)}{end}"
+  cells[each(0..cells.size)] = ""
+  expect Sheet("{whole}\n{cells.join(separator)}{end}").body.size == 2
+}
+
+test "a semicolon still begins a comment among rows that have semicolons" {
+  comment = each(";30;1;9", "; 30 1 9", ";;", ";2027", "; gain;20")
+  expect numbers_in("20;0;0\n{comment}\n40;0;0") == [[20.0, 0.0, 0.0], [40.0, 0.0, 0.0]]
+}
