@@ -38,6 +38,7 @@
   trukket fra, or is like `Correction: yes`. A plain denial, such as `No correction applied`, doesn't count.
 - A damaged row, a repeated or misplaced frequency, or a mix of decimal marks sets the file aside.
   Thousands separators aren't understood. Whatever stands above the first row of numbers is header.
+- Among rows such as `100;8000;0,5`, the line `;20000;1,5` is a damaged row, and not a comment.
 - `500, 1,9` is two numbers. A correction whose rows are all like `500,1,9` stops the run, since the 9
   could be a decimal or a phase. In a measurement, which always has a phase, that's three numbers.
 - A sweep may go up or down. A row at 0 Hz is left out.

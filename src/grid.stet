@@ -79,7 +79,7 @@ fn read_bands(sheet: Sheet) -> List<Band> {
   claim if succeeds { are_joined(result) }
 
   // If a mistyped first band passed for a header, its frequencies would never be compared.
-  if sheet.header.first_where(line => not line.is_comment()) is some(line) {
+  if sheet.header.first_where(line => not sheet.is_comment(line)) is some(line) {
     fail BadTolerance.not_a_band(line.number)
   }
 

@@ -27,7 +27,7 @@ pub fn Sheet.new(contents: [u8]) -> Sheet {
   for index, untrimmed in decode(contents).lines() {
     line = Line { number: index + 1, text: untrimmed.trim_start() }
     if line.text.is_empty() { continue }
-    if line.is_comment() or (sheet.body.is_empty() and split_cells(line.text) is none) {
+    if sheet.is_comment(line) or (sheet.body.is_empty() and split_cells(line.text) is none) {
       sheet.header.push(line)
     } else {
       sheet.body.push(line)
@@ -37,7 +37,19 @@ pub fn Sheet.new(contents: [u8]) -> Sheet {
   sheet
 }
 
-pub fn Line.is_comment(self) -> Bool { @text.get(0) is some(first) and comment_marks.has(first) }
+pub fn Sheet.is_comment(self, line: Line) -> Bool {
+  line.text.get(0) is some(first) and comment_marks.has(first) and not @lacks_first_cell(line)
+}
+
+// Where semicolons separate the cells, a row whose first cell is blank begins as a comment does.
+fn Sheet.lacks_first_cell(self, line: Line) -> Bool {
+  first_row = @body.first() else return false
+  line.text.starts_with(";")
+    and first_row.text.has(';')
+    and cell_count("0{line.text}") == cell_count(first_row.text)
+}
+
+fn cell_count(row: Str) -> Int? { (try split_cells(row)).numbers.size }
 
 pub fn Line.without_comment_marks(self) -> Str {
   @text[@text.skip(0, comment_marks)..].trim_start()
