@@ -124,6 +124,23 @@ test "a band whose start was left blank isn't skipped" with scenarios {
   })
 }
 
+test "a microphone that was measured twice isn't paired with itself" with scenarios {
+  with_workshop(() => {
+    rest = "\nRig: East\n500 0 0\n2000 0 0\n"
+    write_file("c.txt", "Serial: ø3{rest}")
+    copies = [
+      concat(["Serial: ø3,,", rest]),                      // A spreadsheet fills out the row.
+      concat(["Serial: ø3\u{200b}", rest]),                // It was pasted with a zero-width space.
+      concat(["Serial: ø3", rest, "* 21 ", [0xb0], "C"]),  // A note was added in Latin-1.
+    ]
+    for out, contents in copies {
+      write_file("d.txt", contents)
+      expect run_command("{setup} -o out{out} c.txt d.txt").stdout
+        == "0 pairs, 0 microphones unpaired, 2 files set aside\n"
+    }
+  })
+}
+
 test "no serial number or file name runs as a formula in the lists" with scenarios {
   with_workshop(() => {
     for index, (serial, level) in [("+A1", 0), ("@SUM(A1)", 0), ("-A1", 5), ("7;=A1", 9)] {
