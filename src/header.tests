@@ -21,6 +21,29 @@ test "every label of a serial number or a rig is known" {
   expect serial_in(text) == "7" and required_name(Sheet(text), :rig).text == "Vest"
 }
 
+fn name_in(contents: [u8], field: Field) -> Text { required_name(Sheet(contents), field).key }
+
+test "a name is the same with an invisible character anywhere on its line" {
+  field = each(Field.serial, :rig)
+  var line = "{field.label}: Æ 7".char_list()
+  line.insert(each(0..=line.size), each('\u{ad}', '\u{200b}', '\u{200e}', '\u{2060}', '\u{feff}'))
+  expect name_in("Date: 1\n{Text.from_chars(line)}", field) == "æ 7"
+}
+
+test "a name is the same however it's spaced, and however its row is filled out" {
+  field = each(Field.serial, :rig)
+  space = each(" ", "  ", "\u{a0}", "\u{202f}")
+  quote = each("", "\"")
+  fill = each(",", ", ", ";", "\t", ",\"\"").repeat(each(0..3))
+  expect name_in("{quote}{field.label}: Æ{space}7{quote}{fill}", field) == "æ 7"
+}
+
+test "a name is the same in either encoding, whatever bytes another line has" (note: List<u8>) {
+  letter: List<u8> = if each(true, false) { copy "ø".bytes } else { [0xf8] }
+  contents = concat(["Serial: ", letter, "7\n* Note: ", note.replace("\n", "\n* Note: ")])
+  expect name_in(contents, :serial) == "ø7"
+}
+
 test "a name that's missing or in doubt is refused" {
   expect serial_in(each("", "Serial:", "Reference serial: 9")) fails BadHeader.missing(:serial)
   expect serial_in("Serial: 1\nSerial: 2") fails BadHeader.contradiction(2, :serial)
