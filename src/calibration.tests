@@ -77,6 +77,8 @@ const name_pieces = [
   "\"",
   ":",
   ";",
+  ",",
+  "\u{200b}",
   "*",
   ".",
   "Corrected",

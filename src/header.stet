@@ -2,11 +2,14 @@
 import unicode
 import ./sheet { Line, Sheet }
 
-// A serial number, or a rig's name. Compare names by their keys, which ignore case.
+// A serial number, or a rig's name. Compare names by their keys, which ignore case and how
+// wide the spaces are.
 pub type Name { pub readonly text: Text, pub readonly key: Text }
-  claim @key == unicode.name_key(@text)
+  claim @key == key_of(@text)
 
-pub fn Name.new(text: Str) -> Name { Name { text, key: unicode.name_key(text) } }
+pub fn Name.new(text: Str) -> Name { Name { text, key: key_of(text) } }
+
+fn key_of(text: Str) -> Text { unicode.name_key(unicode.words(text).join(" ")) }
 
 pub table Field | label: Str {
   serial        | "Serial"
@@ -63,8 +66,7 @@ pub fn required_name(sheet: Sheet, field: Field) -> Name {
 pub fn optional_name(sheet: Sheet, field: Field) -> Name? {
   var found: Name? = none
   for line in sheet.header {
-    name = Name(value_of(line, field) else continue)
-    if name.key.is_empty() { continue }
+    name = name_on(line, field) else continue
     if name.text.chars.any(c => c == '\t' or c.is_unsafe_to_print()) {
       fail BadHeader.unprintable(line.number)
     }
@@ -193,9 +195,15 @@ fn entry_on(line: Line) -> Entry {
   Entry { label: as_label(text[..end]), value: Text(text[end..].trim_chars(padding)) }
 }
 
-fn value_of(line: Line, field: Field) -> Text? {
+// A spreadsheet fills out a row with commas. They aren't padding for a mark, or a blank answer
+// would mean yes.
+const name_padding = ascii_set_where(c => padding.has(c) or c == ',')
+
+fn name_on(line: Line, field: Field) -> Name? {
   entry = entry_on(line)
-  if field_called(entry.label) == field { entry.value } else { none }
+  if field_called(entry.label) != field { return none }
+  name = Name((try entry.value).trim_chars(name_padding))
+  if name.key.is_empty() { none } else { name }
 }
 
 fn as_label(text: Str) -> Text { unicode.name_key(text.trim_chars(padding).trim_suffix(".")) }

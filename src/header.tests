@@ -85,7 +85,7 @@ test "a clear mark settles what other lines say about corrections" {
 
 test "a blank answer is no mark, whatever stands for the colon" {
   label = each("Corrected", "Korrigeret", "* Already corrected", "\"Korrigeret\"")
-  blank = each(":", "=", ";", ";;", "\t", " \t ", "\t\"\"")
+  blank = each(":", "=", ";", ";;", ",,", "\t", " \t ", "\t\"\"")
   expect mark_in("{label}{blank}{each("", "\r\n")}") fails BadHeader.unclear_mark(1)
 }
 

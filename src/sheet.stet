@@ -1,4 +1,5 @@
 // The layout that all the input files share: lines of text, and then rows of numbers.
+import unicode
 
 // The text keeps the whitespace at its end, where a tab may stand for a colon.
 pub data Line { number: Int, text: Text }
@@ -24,8 +25,8 @@ const comment_marks = ascii_set("*#;")
 // This can't fail, so that even a file with damaged rows says which microphone it's for.
 pub fn Sheet.new(contents: [u8]) -> Sheet {
   var sheet = Sheet {}
-  for index, untrimmed in decode(contents).lines() {
-    line = Line { number: index + 1, text: untrimmed.trim_start() }
+  for index, bytes in contents.split('\n').list() {
+    line = Line { number: index + 1, text: decode(bytes).trim_suffix("\r").trim_start() }
     if line.text.is_empty() { continue }
     if sheet.is_comment(line) or (sheet.body.is_empty() and split_cells(line.text) is none) {
       sheet.header.push(line)
@@ -77,10 +78,13 @@ pub fn Sheet.has_only_commas(self) -> Bool {
   @body.all(line => line.text.trim().find_in(clear_punctuation) is none)
 }
 
-// Older rigs write Danish letters in Latin-1.
-fn decode(contents: [u8]) -> Text {
-  bytes = contents.strip_prefix("\u{feff}") else contents
-  if bytes.utf8() is some(text) { Text(text) } else { Text.from_latin1(bytes) }
+// Returns what a person would see of a line. Older rigs write Danish letters in Latin-1, and a line
+// that's added later needn't have the same encoding as the rest.
+fn decode(line: [u8]) -> Text {
+  bytes = line.strip_prefix("\u{feff}") else line
+  text = if bytes.utf8() is some(valid) { Text(valid) } else { Text.from_latin1(bytes) }
+  if bytes.is_ascii() { return text }
+  Text.from_chars(text.char_list().filter(c => not unicode.is_default_ignorable(c)))
 }
 
 // A row's numbers, and which decimal marks it shows that the file uses.
