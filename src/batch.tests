@@ -37,6 +37,10 @@ test "a damaged file still puts its serial number in doubt" {
   expect batch.file_names() == [] and batch.set_aside.size == 2
 }
 
+test "a new measurement with a contradictory header still puts the old one in doubt" {
+  expect batch_of([good("A"), "S/N: 74 dB\n{good("A")}"]).file_names() == []
+}
+
 test "any serial number becomes one visible file name, if it fits" {
   expect batch_of([good("../x"), good("12/7 Ø")]).file_names()
     == ["%2E.%2Fx.txt", "12%2F7%20%C3%98.txt"]
