@@ -41,6 +41,33 @@ test "a new measurement with a contradictory header still puts the old one in do
   expect batch_of([good("A"), "S/N: 74 dB\n{good("A")}"]).file_names() == []
 }
 
+const stray_lines = [
+  "Serial: A", "Serial: Z", "Serial: 1\t2", "Serial:", "Rig: East", "500 0 0", "?",
+]
+
+type Strays = List<u8> where it.size <= 4
+
+fn lines_from(strays: Strays) -> Text {
+  strays.map(stray => stray_lines[Int(stray) % stray_lines.size]).join("\n")
+}
+
+test "whatever else a file has, its Serial line puts just that microphone in doubt" (
+  above: Strays,
+  below: Strays,
+) {
+  var texts: List<Text> = [good("A"), good("B")]
+  texts.insert(each(0..=2), "{lines_from(above)}\nSerial: A\n{lines_from(below)}")
+  batch = batch_of(texts.map(text => text[..]))
+  expect batch.file_names() == ["B.txt"] and batch.set_aside.size == 2
+}
+
+test "two measurements that are joined in one file put both microphones in doubt" {
+  var texts: List<Text> = [good("A"), good("B")]
+  texts.insert(each(0..=2), "{good("A")}\n{good("B")}")
+  batch = batch_of(texts.map(text => text[..]))
+  expect batch.file_names() == [] and batch.set_aside.size == 3
+}
+
 test "any serial number becomes one visible file name, if it fits" {
   expect batch_of([good("../x"), good("12/7 Ø")]).file_names()
     == ["%2E.%2Fx.txt", "12%2F7%20%C3%98.txt"]
