@@ -26,6 +26,7 @@
 - A microphone whose readings, or whose rig's correction, stop short of either end of the grid is set
   aside, and gets no calibration file.
 - If several files have one serial number, all are set aside, even if all but one are damaged.
+  Every Serial line counts for this, even one below the rows or beside another that contradicts it.
 - Serial numbers and rigs' names ignore case, commas at either end, and how wide a space is. 007 isn't 7.
 - Invisible characters, such as a zero-width space, are dropped. Each line may be UTF-8 or Latin-1.
 - A file with no clear corrected mark is set aside if its header has "correct", "korrig" or "korrekt"

@@ -26,16 +26,16 @@ pub type Batch {
 
   // No other file, even a damaged one, has its serial number.
   claim every i, sheet in @sheets {
-    if serial_key(sheet) is some(key) {
+    every key in header.serial_keys(sheet) {
       @first_files.has(key) and every j in 0..i {
-        if serial_key(@sheets[j]) == key { not @accepted.has(key) }
+        if header.serial_keys(@sheets[j]).has(key) { not @accepted.has(key) }
       }
     }
   }
 
   // A serial number only counts as taken if a file had it.
   claim every key, _ in @first_files {
-    any sheet in @sheets { serial_key(sheet) == key }
+    any sheet in @sheets { header.serial_keys(sheet).has(key) }
   }
 
 spec fn is_made_from(
@@ -47,10 +47,6 @@ spec fn is_made_from(
   Measurement.read(sheet) returns measurement
     and calibration.calibrate(measurement, corrections, points) returns made
     and made == microphone
-}
-
-spec fn serial_key(sheet: Sheet) -> Text? {
-  if header.required_name(sheet, :serial) returns serial { serial.key } else { none }
 }
 
 pub type Refusal = second_correction(rig: Name) | same_serial(other_file: Text) | serial_too_long
@@ -106,7 +102,7 @@ pub fn Batch.add_measurement(edit self, file: Str, sheet: Sheet) {
 
   // It leaves the other serial numbers' microphones as they were.
   claim every key, microphone in old @accepted {
-    serial_key(sheet) == key or @accepted.get(key) == microphone
+    header.serial_keys(sheet).has(key) or @accepted.get(key) == microphone
   }
 
   @accept(file, sheet) catch e { @set_aside.push(SetAside { file, reason: "{e}" }) }
@@ -114,18 +110,23 @@ pub fn Batch.add_measurement(edit self, file: Str, sheet: Sheet) {
 
 fn Batch.accept(edit self, file: Str, sheet: Sheet) {
   @sheets = proof_only(@sheets + [sheet])
-  serial = header.required_name(sheet, :serial)
 
   // Nothing says which of two files is right, so neither is used, even if one of them is damaged.
-  if @first_files.get(serial.key) is some(first_file) {
-    if @accepted.swap_remove(serial.key) is not none {
-      @set_aside.push(SetAside { file: first_file, reason: "{Refusal.same_serial(file)}" })
-    }
+  keys = header.serial_keys(sheet)
+  repeated = keys.filter(key => @first_files.has(key))
+  for at, key in keys {
+    invariant every earlier, _ in old @first_files { @first_files.has(earlier) }
+    invariant every i in 0..at { @first_files.has(keys[i]) and not @accepted.has(keys[i]) }
 
-    fail Refusal.same_serial(first_file)
+    if not @first_files.has(key) {
+      @first_files[key] = file
+    } else if @accepted.swap_remove(key) is not none {
+      @set_aside.push(SetAside { file: @first_files[key], reason: "{Refusal.same_serial(file)}" })
+    }
   }
 
-  @first_files[serial.key] = file
+  serial = header.required_name(sheet, :serial)
+  if repeated.has(serial.key) { fail Refusal.same_serial(@first_files[serial.key]) }
   microphone = calibration.calibrate(Measurement.read(sheet), @corrections, @points)
   if microphone.file_name().size > max_file_name_bytes { fail Refusal.serial_too_long }
   @accepted[microphone.serial.key] = microphone

@@ -64,6 +64,10 @@ pub fn required_name(sheet: Sheet, field: Field) -> Name {
 }
 
 pub fn optional_name(sheet: Sheet, field: Field) -> Name? {
+  claim if succeeds and result is not none {
+    any line in sheet.header { name_on(line, field) == result }
+  }
+
   var found: Name? = none
   for line in sheet.header {
     name = name_on(line, field) else continue
@@ -76,6 +80,18 @@ pub fn optional_name(sheet: Sheet, field: Field) -> Name? {
   }
 
   found
+}
+
+// Every serial number that a file has, however damaged it is, and even below a row of numbers.
+pub fn serial_keys(sheet: Sheet) -> List<Text> {
+  claim every line in sheet.header + sheet.body {
+    if name_on(line, :serial) is some(serial) { result.has(serial.key) }
+  }
+
+  claim if required_name(sheet, :serial) returns serial { result.has(serial.key) }
+
+  sheet.header.filter_map(line => name_on(line, :serial)?.key)
+    + sheet.body.filter_map(line => name_on(line, :serial)?.key)
 }
 
 pub fn is_corrected(sheet: Sheet) -> Bool {
