@@ -141,6 +141,17 @@ test "a microphone that was measured twice isn't paired with itself" with scenar
   })
 }
 
+test "a correction that lies among the measurements isn't sold as a microphone" with scenarios {
+  with_workshop(() => {
+    write_file("in/north.txt", "Rig: North\nSerial: 4191\n500 3 0\n2000 4 0\n")
+    expect run_command("{setup} -c in/north.txt -o out in") == CommandResult {
+      exit_code: 1,
+      stdout: "1 pair, 0 microphones unpaired, 1 file set aside\n",
+      stderr: "micpair: set aside in/north.txt: this is one of the rigs' corrections\n",
+    }
+  })
+}
+
 test "no serial number or file name runs as a formula in the lists" with scenarios {
   with_workshop(() => {
     for index, (serial, level) in [("+A1", 0), ("@SUM(A1)", 0), ("-A1", 5), ("7;=A1", 9)] {
