@@ -81,6 +81,18 @@ test "a correction names a rig that has no other" {
   expect batch.add_correction(Sheet("500 1")) fails header.BadHeader.missing(:rig)
 }
 
+test "no correction becomes a microphone, though one with the same curve does" {
+  mark = each("", "Corrected: yes", "Corrected: no")
+  references = ["North", "West"].map(rig => "Serial: {rig}\nRig: {rig}\n{mark}\n500 1 5\n1000 2 5")
+  var batch = batch_of([])
+  for text in references { batch.add_correction(Sheet(text)) }
+
+  reference = references[each(0, 1)]
+  batch.add_measurement("reference", Sheet(reference))
+  batch.add_measurement("microphone", Sheet(reference.replace("Serial: ", "Serial: A\nLike: ")))
+  expect batch.file_names() == ["A.txt"] and batch.set_aside.size == 1
+}
+
 test "a damaged file is either used or set aside" (position: u16, new_byte: u8?) {
   var contents = copy "* Serial: Ø1\nRig=East\nCorrected: no\n400,5;-1,5;1e2\n1000 0 0\n".bytes
   index = Int(position) % contents.size
