@@ -27,6 +27,7 @@
   aside, and gets no calibration file.
 - If several files have one serial number, all are set aside, even if all but one are damaged.
   Every Serial line counts for this, even one below the rows or beside another that contradicts it.
+- A correction that's given as a measurement too, or a copy of one, is set aside as a measurement.
 - Serial numbers and rigs' names ignore case, commas at either end, and how wide a space is. 007 isn't 7.
 - Invisible characters, such as a zero-width space, are dropped. Each line may be UTF-8 or Latin-1.
 - A file with no clear corrected mark is set aside if its header has "correct", "korrig" or "korrekt"

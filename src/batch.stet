@@ -10,6 +10,7 @@ pub data SetAside { file: Text, reason: Text }
 pub type Batch {
   pub readonly points: Grid,
   pub readonly corrections: Corrections = Map(),
+  correction_sheets: List<Sheet> = [],
   first_files: Map<Text, Text> = Map(),  // By serial key, including files that were set aside.
   accepted: Map<Text, Calibration> = Map(),
   pub readonly set_aside: List<SetAside> = [],
@@ -49,13 +50,18 @@ spec fn is_made_from(
     and made == microphone
 }
 
-pub type Refusal = second_correction(rig: Name) | same_serial(other_file: Text) | serial_too_long
+pub type Refusal =
+  | second_correction(rig: Name)
+  | same_serial(other_file: Text)
+  | is_correction
+  | serial_too_long
 
 pub Refusal is Shown {
   fn text(self) -> Text {
     match self {
       :second_correction(rig) => "rig {rig.text} already has a correction"
       :same_serial(other_file) => "{other_file} has the same serial number"
+      :is_correction => "this is one of the rigs' corrections"
       :serial_too_long => "the serial number is too long for a file name"
     }
   }
@@ -82,6 +88,7 @@ pub fn Batch.add_correction(edit self, sheet: Sheet) {
   rig = header.required_name(sheet, :rig)
   if @corrections.has(rig.key) { fail Refusal.second_correction(rig) }
   @corrections[rig.key] = response.read_correction(sheet)
+  @correction_sheets.push(sheet)
 }
 
 // A file that can't be used is set aside, so that it doesn't hold up the others.
@@ -92,10 +99,11 @@ pub fn Batch.add_measurement(edit self, file: Str, sheet: Sheet) {
   // No file goes missing: each is either used or set aside.
   claim @accepted.size + @set_aside.size == old @accepted.size + old @set_aside.size + 1
 
-  // A good file with a new serial number is used.
+  // A good file with a new serial number is used, unless it's a correction.
   claim if Measurement.read(sheet) returns measurement
       and calibration.calibrate(measurement, old @corrections, old @points) returns made
       and not (old @first_files).has(made.serial.key)
+      and not (old @correction_sheets).has(sheet)
       and made.file_name().size <= max_file_name_bytes {
     @accepted.get(made.serial.key) == made
   }
@@ -127,6 +135,7 @@ fn Batch.accept(edit self, file: Str, sheet: Sheet) {
 
   serial = header.required_name(sheet, :serial)
   if repeated.has(serial.key) { fail Refusal.same_serial(@first_files[serial.key]) }
+  if @correction_sheets.has(sheet) { fail Refusal.is_correction }
   microphone = calibration.calibrate(Measurement.read(sheet), @corrections, @points)
   if microphone.file_name().size > max_file_name_bytes { fail Refusal.serial_too_long }
   @accepted[microphone.serial.key] = microphone
