@@ -50,7 +50,9 @@
   down. Pairs are judged by the levels in the calibration files, and may differ by exactly the tolerance.
 - Values between readings lie on a straight line over a logarithmic frequency axis, however far apart
   the readings are. Phase takes the short way around, and is written above -180 and up to 180.
-- Ties go to the serial number that comes first as text, so the order of the files doesn't matter.
+- The closest match is the one with the most tolerance to spare at its worst frequency. Ties go to the
+  microphone that's harder to match, and then to the serial number that comes first as text, so the order
+  of the files doesn't matter.
 - In a folder, hidden files and subfolders are skipped, and a link that leads out of it stops the run.
 - A calibration file's name has %XX for anything but ASCII letters, digits and `- . _ ~`, and for a
   leading dot. A serial number is set aside if that name would be over 255 bytes.

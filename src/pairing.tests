@@ -48,6 +48,12 @@ test "a microphone that has a choice takes its closest match" {
   expect picks_of([(0, 0), (0, 0.4), (0, 0.3), (0, 0.1)]).numbers() == [(0, 3), (1, 2)]
 }
 
+test "of two matches that are equally close, the harder to match is taken" {
+  // Number 0 goes first, and lies midway between 1, which has four matches, and 2, which has three.
+  picks = picks_of([(0, 0), (1, 0), (-1, 0), (2, 0), (2, 0), (2, 0), (-2, 0), (-2, 0)])
+  expect picks.numbers()[0] == (0, 2)
+}
+
 test "no microphones, or one, make no pairs" {
   expect picks_of([]).pairs.is_empty() and picks_of([]).unpaired.is_empty()
   expect picks_of([(0, 0)]).unpaired.map(unit => unit.match_count) == [0]
