@@ -6,6 +6,16 @@
 - **Do the rigs or the staff have other words for "corrected"?** A file that only says `Calibrated: yes`
   or `Reference subtracted` is corrected again. Such files could be set aside, but raw ones may use
   those words about the rig.
+- **Can a Serial line hold more than the number?** All the rest of the line is the serial number. So a
+  microphone that's measured twice, with a date or `# redo` after its number, can be paired with itself.
+  If serial numbers have a fixed form, anything else could be set aside.
+- **Does any rig use `S/N` for signal to noise?** It's read as the serial number, so `S/N: 74 dB` beside a
+  Serial line sets the file aside. That label could be dropped.
+- **Can a header line be nothing but numbers?** A date such as `08 01 2027` just above the rows is taken
+  for a reading at 8 Hz, so a sweep that starts too high seems to reach the grid. A limit on the distance
+  between readings would catch most of those, but the spec gives none.
+- **Does any rig write UTF-16, or end its lines with CR alone?** Such a file is set aside, and since its
+  serial number can't be read, another file for that microphone is still used.
 - **Does phase count towards a match?** The spec names one tolerance. It's taken to be in dB, so
   phase is corrected and written out, but not compared.
 - **Should curves be aligned, say at 1 kHz, before they're compared?** They aren't, so a difference
@@ -37,8 +47,9 @@
   an answer, which could be read either way, they set the file aside.
 - A clear mark settles other lines that only mention a correction, but not a mark that's unclear.
 - A file that's marked no is set aside if another line seems to say that it's corrected. Such a line has
-  "corrected" or "korrigeret", or says that a correction is applied, subtracted, done, anvendt, udført or
-  trukket fra, or is like `Correction: yes`. A plain denial, such as `No correction applied`, doesn't count.
+  "corrected" or "korrigeret", or has "correct", "korrig" or "korrekt" beside applied, subtracted, done,
+  anvendt, udført, trukket or fratrukket, or is like `Correction: yes`. A plain denial, such as
+  `No correction applied`, doesn't count.
 - A damaged row, a repeated or misplaced frequency, or a mix of decimal marks sets the file aside.
   Thousands separators aren't understood. Whatever stands above the first row of numbers is header.
 - Among rows such as `100;8000;0,5`, the line `;20000;1,5` is a damaged row, and not a comment.
