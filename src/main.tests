@@ -208,3 +208,50 @@ test "two runs into one folder don't mix their results" with scenarios {
     check_concurrent("{setup} -o out in", "{setup} -o out in/b.txt", busy: ["busy"])
   })
 }
+
+// Runs on a folder of these measurements, which are named 0.txt, 1.txt and so on.
+fn run_on(
+  measurements: [Text],
+  tolerance: Str = "500 2000 0.5\n",
+  correction: Str = "Rig: E\n100 1\n9000 1\n",
+) -> CommandResult {
+  write_file("bands.txt", tolerance)
+  write_file("rig.txt", correction)
+  for index, text in measurements { write_file("day/{index}.txt", text) }
+  run_command("-t bands.txt -c rig.txt -o out day")
+}
+
+fn flat_under(header: Str, level: Int = 5) -> Text {
+  "{header}\nRig: E\n500 {level} 0\n1000 {level} 0\n2000 {level} 0\n"
+}
+
+fn setting_aside(summary: Str, reasons: [(Int, Str)]) -> CommandResult {
+  lines = reasons.map(((index, reason)) => "micpair: set aside day/{index}.txt: {reason}\n")
+  CommandResult { exit_code: 1, stdout: "{summary}\n", stderr: lines.join("") }
+}
+
+const not_one_word = "line 1: a serial number is one word, with nothing after it"
+
+test "a note after a serial number doesn't make a second microphone" with scenarios {
+  with_workshop(() => {
+    files = ["7", "7 # redo", "8", "9"].map(serial => flat_under("Serial: {serial}"))
+    expect run_on(files) == setting_aside("1 pair, 0 microphones unpaired, 2 files set aside", [
+      (0, "day/1.txt has the same serial number"),
+      (1, not_one_word),
+    ])
+  })
+}
+
+test "a serial number ends at a space, a comma or a semicolon, but not at - or #" with scenarios {
+  with_workshop(() => {
+    serials = ["7 2027-01-05", "7 2027-01-08", "8;redo", "8", "9, redo", "70,,", "7-2", "7#redo"]
+    expect run_on(serials.map(serial => flat_under("Serial: {serial}")))
+      == setting_aside("1 pair, 1 microphone unpaired, 5 files set aside", [
+        (0, not_one_word),
+        (1, not_one_word),
+        (2, not_one_word),
+        (3, "day/2.txt has the same serial number"),
+        (4, not_one_word),
+      ])
+  })
+}
