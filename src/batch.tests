@@ -128,3 +128,29 @@ test "a batch has the good files whose serial number no other has, each with its
     == expected.sorted_by(each => each.0[..])
   expect Set.of(batch.set_aside.map(entry => entry.file)).size == files.size - expected.size
 }
+
+// Spaces of every width, and the other characters that end a serial number.
+fn each_word_end() -> Str {
+  each(" ", "\u{a0}", "\u{2003}", "\u{200a}", "\u{202f}", "\u{3000}", "\t", ",", ";")
+}
+
+test "whatever follows a serial number, both of that microphone's files are set aside" (
+  note: Text,
+) {
+  serial = each("Serial: A", "S/N=\"a\"", "* Serienr.;A:")
+  noted = "{serial}{each_word_end()}2{note.replace("\n", " ")}\nCorrected: yes\n500 0 0\n1000 0 0"
+  var texts: List<Text> = [good("A"), good("B")]
+  at = each(0, 2)
+  texts.insert(at, noted)
+  batch = batch_of(texts.map(text => text[..]))
+  expect batch.file_names() == ["B.txt"] and batch.set_aside.size == 2
+  expect batch.set_aside.any(
+    entry => entry.file == "file{at}" and entry.reason.contains("one word")
+  )
+}
+
+test "a serial number may have padding around it, and any other punctuation in it" {
+  padding = each_word_end().repeat(each(1, 2))
+  batch = batch_of([good("{padding}A{padding}"), good("A{each("-", "#", "/", ".", ":", "(")}2")])
+  expect batch.microphones().size == 2 and batch.microphones()[0].serial.key == "a"
+}
