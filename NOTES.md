@@ -6,9 +6,6 @@
 - **Do the rigs or the staff have other words for "corrected"?** A file that only says `Calibrated: yes`
   or `Reference subtracted` is corrected again. Such files could be set aside, but raw ones may use
   those words about the rig.
-- **Can a Serial line hold more than the number?** All the rest of the line is the serial number. So a
-  microphone that's measured twice, with a date or `# redo` after its number, can be paired with itself.
-  If serial numbers have a fixed form, anything else could be set aside.
 - **Does any rig use `S/N` for signal to noise?** It's read as the serial number, so `S/N: 74 dB` beside a
   Serial line sets the file aside. That label could be dropped.
 - **Can a header line be nothing but numbers?** A date such as `08 01 2027` just above the rows is taken
@@ -24,7 +21,8 @@
   model. Nothing is remembered between runs, so take sold microphones out of the next run's input.
 
 ## Rules that must always hold
-1. No microphone appears in two pairs, or is paired with itself.
+1. No microphone appears in two pairs, or is paired with itself, even if a note or a date follows its
+   serial number.
 2. Every pair meets the tolerance at every grid frequency.
 3. A curve is never extended beyond what was measured, and nor is a rig's correction.
 4. A file marked as already corrected is never corrected again. Any other has its own rig's
@@ -37,8 +35,9 @@
   aside, and gets no calibration file.
 - If several files have one serial number, all are set aside, even if all but one are damaged.
   Every Serial line counts for this, even one below the rows or beside another that contradicts it.
+- A Serial line's first word loses its own padding, so `"7" redo` and `7: redo` count as 7.
 - A correction that's given as a measurement too, or a copy of one, is set aside as a measurement.
-- Serial numbers and rigs' names ignore case, commas at either end, and how wide a space is. 007 isn't 7.
+- Names ignore case and commas at either end, and a rig's name ignores how wide a space is. 007 isn't 7.
 - Invisible characters, such as a zero-width space, are dropped. Each line may be UTF-8 or Latin-1.
 - A file with no clear corrected mark is set aside if its header has "correct", "korrig" or "korrekt"
   anywhere in it. So is one whose Serial, Rig or Corrected lines contradict each other.

@@ -38,7 +38,7 @@ test "a damaged file still puts its serial number in doubt" {
 }
 
 test "a new measurement with a contradictory header still puts the old one in doubt" {
-  expect batch_of([good("A"), "S/N: 74 dB\n{good("A")}"]).file_names() == []
+  expect batch_of([good("A"), "S/N: 74\n{good("A")}"]).file_names() == []
 }
 
 const stray_lines = [
@@ -69,8 +69,8 @@ test "two measurements that are joined in one file put both microphones in doubt
 }
 
 test "any serial number becomes one visible file name, if it fits" {
-  expect batch_of([good("../x"), good("12/7 Ø")]).file_names()
-    == ["%2E.%2Fx.txt", "12%2F7%20%C3%98.txt"]
+  expect batch_of([good("../x"), good("12/7Ø")]).file_names()
+    == ["%2E.%2Fx.txt", "12%2F7%C3%98.txt"]
   expect batch_of([good("9".repeat(251))]).set_aside == []
   expect batch_of([good("9".repeat(252))]).set_aside.size == 1
 }

@@ -61,7 +61,7 @@ test "a calibration file comes through another run unchanged" (
   high: PlausibleLevel,
   phase: curve.Phase,
 ) {
-  first = calibrated("Serial: Æ 1\nRig: East\n400 {low} {phase}\n2500 {high} 0")
+  first = calibrated("Serial: Æ-1\nRig: East\n400 {low} {phase}\n2500 {high} 0")
   expect calibrated(first) == first
 }
 

@@ -11,6 +11,14 @@ pub fn Name.new(text: Str) -> Name { Name { text, key: key_of(text) } }
 
 fn key_of(text: Str) -> Text { unicode.name_key(unicode.words(text).join(" ")) }
 
+// A word loses its own padding too, such as the closing quote in `"7" redo`.
+fn Name.first_word(self) -> Name {
+  words = unicode
+    .split_where(@text, c => c.is_space() or c is ',' | ';')
+    .map(word => word.trim_chars(padding))
+  Name(words.first_where(word => not word.is_empty()) else "")
+}
+
 pub table Field | label: Str {
   serial        | "Serial"
   rig           | "Rig"
@@ -41,6 +49,7 @@ const correction_stems = ["correct", "korrig", "korrekt"]
 
 pub type BadHeader =
   | missing(Field)
+  | not_one_word(line: Int)
   | unprintable(line: Int)
   | contradiction(line: Int, field: Field)
   | unclear_mark(line: Int)
@@ -50,6 +59,7 @@ pub BadHeader is Shown {
   fn text(self) -> Text {
     match self {
       :missing(field) => "there is no {field.label} line"
+      :not_one_word(line) => "line {line}: a serial number is one word, with nothing after it"
       :unprintable(line) => "line {line}: the name has a tab or a control character in it"
       :contradiction(line, field) => "line {line}: this contradicts an earlier {field.label} line"
       :unclear_mark(line) => "line {line}: can't tell if the file is corrected; write 'Corrected: yes' or 'Corrected: no'"
@@ -68,9 +78,17 @@ pub fn optional_name(sheet: Sheet, field: Field) -> Name? {
     any line in sheet.header { name_on(line, field) == result }
   }
 
+  claim if succeeds and field == :serial and result is some(serial) {
+    serial.key == serial.first_word().key
+  }
+
   var found: Name? = none
   for line in sheet.header {
     name = name_on(line, field) else continue
+    if field == :serial and name.first_word().key != name.key {
+      fail BadHeader.not_one_word(line.number)
+    }
+
     if name.text.chars.any(c => c == '\t' or c.is_unsafe_to_print()) {
       fail BadHeader.unprintable(line.number)
     }
@@ -82,16 +100,17 @@ pub fn optional_name(sheet: Sheet, field: Field) -> Name? {
   found
 }
 
-// Every serial number that a file has, however damaged it is, and even below a row of numbers.
+// Every serial number that a file has, however damaged it is, and even below a row of numbers or
+// with a note after it.
 pub fn serial_keys(sheet: Sheet) -> List<Text> {
   claim every line in sheet.header + sheet.body {
-    if name_on(line, :serial) is some(serial) { result.has(serial.key) }
+    if name_on(line, :serial) is some(serial) { result.has(serial.first_word().key) }
   }
 
   claim if required_name(sheet, :serial) returns serial { result.has(serial.key) }
 
-  sheet.header.filter_map(line => name_on(line, :serial)?.key)
-    + sheet.body.filter_map(line => name_on(line, :serial)?.key)
+  sheet.header.filter_map(line => name_on(line, :serial)?.first_word().key)
+    + sheet.body.filter_map(line => name_on(line, :serial)?.first_word().key)
 }
 
 pub fn is_corrected(sheet: Sheet) -> Bool {

@@ -24,10 +24,10 @@ test "every label of a serial number or a rig is known" {
 fn name_in(contents: [u8], field: Field) -> Text { required_name(Sheet(contents), field).key }
 
 test "a name is the same with an invisible character anywhere on its line" {
-  field = each(Field.serial, :rig)
-  var line = "{field.label}: Æ 7".char_list()
+  (field, name, key) = each((Field.serial, "Æ-7", "æ-7"), (:rig, "Æ 7", "æ 7"))
+  var line = "{field.label}: {name}".char_list()
   line.insert(each(0..=line.size), each('\u{ad}', '\u{200b}', '\u{200e}', '\u{2060}', '\u{feff}'))
-  expect name_in("Date: 1\n{Text.from_chars(line)}", field) == "æ 7"
+  expect name_in("Date: 1\n{Text.from_chars(line)}", field) == key
 }
 
 test "a name is the same however it's spaced, and however its row is filled out" {
@@ -35,7 +35,8 @@ test "a name is the same however it's spaced, and however its row is filled out"
   space = each(" ", "  ", "\u{a0}", "\u{202f}")
   quote = each("", "\"")
   fill = each(",", ", ", ";", "\t", ",\"\"").repeat(each(0..3))
-  expect name_in("{quote}{field.label}: Æ{space}7{quote}{fill}", field) == "æ 7"
+  (name, key) = if field == :rig { ("Æ{space}7", "æ 7") } else { ("{space}Æ7{space}", "æ7") }
+  expect name_in("{quote}{field.label}: {name}{quote}{fill}", field) == key
 }
 
 test "a name is the same in either encoding, whatever bytes another line has" (note: List<u8>) {
@@ -47,7 +48,10 @@ test "a name is the same in either encoding, whatever bytes another line has" (n
 test "a name that's missing or in doubt is refused" {
   expect serial_in(each("", "Serial:", "Reference serial: 9")) fails BadHeader.missing(:serial)
   expect serial_in("Serial: 1\nSerial: 2") fails BadHeader.contradiction(2, :serial)
-  expect serial_in(each("Serial: 1\t2", "Serial: 1\u{1b}[2J")) fails BadHeader.unprintable(1)
+  expect serial_in("Serial: 1\t2") fails BadHeader.not_one_word(1)
+  expect serial_in("Serial: 1\nSerial: 1 # redo") fails BadHeader.not_one_word(2)
+  expect serial_in("Serial: 1\u{1b}[2J") fails BadHeader.unprintable(1)
+  expect name_in("Rig: 1\t2", :rig) fails BadHeader.unprintable(1)
   expect serial_in("Serial: a1\nSerial: A1") == "a1"
 }
 

@@ -154,19 +154,20 @@ test "a correction that lies among the measurements isn't sold as a microphone" 
 
 test "no serial number or file name runs as a formula in the lists" with scenarios {
   with_workshop(() => {
-    for index, (serial, level) in [("+A1", 0), ("@SUM(A1)", 0), ("-A1", 5), ("7;=A1", 9)] {
+    for index, (serial, level) in [("+A1", 0), ("@SUM(A1)", 0), ("-A1", 5), ("7", 9)] {
       write_file("odd/{index}.txt", "Serial: {serial}\nCorrected\n500 {level} 0\n2000 {level} 0\n")
     }
 
     write_file("=A1", "Serial: 8")
     write_file("@A2", "Serial: 8")
-    expect run_command("{setup} -o out odd =A1 @A2").exit_code == 1
+    write_file("7;=A1", "")
+    expect run_command("{setup} -o out odd =A1 @A2 7;=A1").exit_code == 1
     expect read_file("out/pairs.csv")
       == "first,second,margin_db,margin_at_hz\n\"'+A1\",\"'@SUM(A1)\",\"0.500\",\"500\"\n"
-    expect read_file("out/unpaired.csv")
-      == "serial,possible_partners\n\"'-A1\",\"0\"\n\"7;'=A1\",\"0\"\n"
+    expect read_file("out/unpaired.csv") == "serial,possible_partners\n\"'-A1\",\"0\"\n7,0\n"
     expect read_file("out/set-aside.csv")
       == "file,reason\n\"'=A1\",\"there are no readings\"\n\"'@A2\",\"'=A1 has the same serial number\"\n"
+        + "\"7;'=A1\",\"there is no Serial line\"\n"
   })
 }
 
