@@ -256,3 +256,32 @@ test "a serial number ends at a space, a comma or a semicolon, but not at - or #
       ])
   })
 }
+
+test "a date above the rows doesn't make a short sweep reach the grid" with scenarios {
+  with_workshop(() => {
+    short = "1000 5 0\n2000 5 0\n"
+    files = [
+      "Serial: 7\nRig: E\n08 01 2027\n{short}",
+      "Serial: 8\nRig: E\n12;31;2026\n{short}",
+      flat_under("Serial: 9"),
+    ]
+    reason = "the readings don't reach 500 Hz"
+    expect run_on(files) == setting_aside("0 pairs, 1 microphone unpaired, 2 files set aside", [
+      (0, reason),
+      (1, reason),
+    ])
+  })
+}
+
+test "dates are told from the readings that look like them" with scenarios {
+  with_workshop(() => {
+    files: List<Text> = [
+      "Serial: 7\nRig: E\n08 01 2027\n20 1 12\n2000 1 0\n",
+      "Serial: 8\nRig: E\n31,12,2026\n2000;1,25;0\n20;1,25;12\n",
+      "Serial: 9\nRig: E\n20 1 1999\n2000 1 0\n",
+      "Serial: 10\nRig: E\n10 5 0\n20 1 2027\n2000 1 0\n",
+    ]
+    expect run_on(files, "20 2000 0.5\n", "Rig: E\n05 01 2027\n10 1\n9000 1\n")
+      == CommandResult { stdout: "2 pairs, 0 microphones unpaired, 0 files set aside\n" }
+  })
+}
