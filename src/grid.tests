@@ -48,3 +48,8 @@ test "whichever cell of whichever band is blank, the tolerance is refused" {
   separator = each(" ", "\t", ";", "; ", ",", ", ")
   expect points(bands.map(cells => cells.join(separator)).join("\n")) fails
 }
+
+test "a line that looks like a date is a row in the tolerance" {
+  expect points("20 30 2027\n30 100 1") fails BadTolerance.not_a_band(1)
+  expect points("20 30 2027\nfrom to dB") fails sheet.BadRow { line: 2, fault: :not_numbers }
+}

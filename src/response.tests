@@ -60,3 +60,43 @@ test "a correction is read as it was meant, or refused if its commas could mean 
       == [Reading { frequency, level, phase: phase else 0 }]
   }
 }
+
+type Day = Int where 1 <= it <= 31
+type Year = Int where 2000 <= it <= 2099
+
+test "a date above the readings changes no curve" (day: Day, month: Day, year: Year) {
+  width = each(1, 2)
+  (a, b) = (day.zero_pad(width), month.zero_pad(width))
+  var dates: List<Text> = ["{a}.{b} {year}", "{a},{b} {year}", "{a} {b}\t{year}", "{a};{b};{year};"]
+  for separator in [" ", "\u{a0}", "\t", ";", "; ", ",", ", ", " , ", ".", ". ", "-", " - ", "/"] {
+    dates.push([a, b, "{year}"].join(separator))
+  }
+
+  for date in dates {
+    for header in [date, "Rig: E\n{date}\nHz dB deg\n{date}", "0 0 0\n{date}"] {
+      for rows in ["20 -1.5 10\n40.5 0.25 -20", "40,5;0,25;-20\n20;-1,5;10"] {
+        expect measured("{header}\n{rows}") == [low, high]
+        expect read_correction(Sheet("{header}\n{rows}")).readings == [low, high]
+      }
+    }
+
+    expect read_correction(Sheet("{date}\n20 -1,5")).readings == [Reading { ..low, phase: 0 }]
+    expect read_correction(Sheet("{date}\n500,1,9")) fails BadResponse.unclear_commas
+  }
+}
+
+test "whole numbers are a reading if one is out of a date's range, or if a reading is above them" {
+  (hertz, level, phase) = (each(1, 31, 32), each(-1, 0, 1, 31, 32), each(1999, 2000, 2099, 2100))
+  row = ["{hertz}", "{level}", "{phase}"].join(each(" ", ";", ","))
+  is_date = hertz != 32 and level is 1 | 31 and phase is 2000 | 2099
+  expect measured("{row}\n40 0 0").size == if is_date { 1 } else { 2 }
+  expect measured("40 0 0\n{row}").size == 2
+}
+
+test "a row with decimals, or with a fourth number, isn't a date" {
+  row = each("20.5 1 2027", "20 1,5 2027", "20 .5 2027", "20 1 2027.5", "20.0 1.0 2027.0")
+  expect measured(row).size == 1
+  expect measured("20 1 2027 0\n40 0 0") fails BadResponse.wrong_columns(1, :with_phase)
+  expect read_correction(Sheet(each("20 1.2030", "20;1,2030", "20, 1,2030"))).readings
+    == [Reading { frequency: 20, level: 1.203, phase: 0 }]
+}
