@@ -8,9 +8,6 @@
   those words about the rig.
 - **Does any rig use `S/N` for signal to noise?** It's read as the serial number, so `S/N: 74 dB` beside a
   Serial line sets the file aside. That label could be dropped.
-- **Can a header line be nothing but numbers?** A date such as `08 01 2027` just above the rows is taken
-  for a reading at 8 Hz, so a sweep that starts too high seems to reach the grid. A limit on the distance
-  between readings would catch most of those, but the spec gives none.
 - **Does any rig write UTF-16, or end its lines with CR alone?** Such a file is set aside, and since its
   serial number can't be read, another file for that microphone is still used.
 - **Does phase count towards a match?** The spec names one tolerance. It's taken to be in dB, so
@@ -24,7 +21,8 @@
 1. No microphone appears in two pairs, or is paired with itself, even if a note or a date follows its
    serial number.
 2. Every pair meets the tolerance at every grid frequency.
-3. A curve is never extended beyond what was measured, and nor is a rig's correction.
+3. A curve is never extended beyond what was measured, and nor is a rig's correction. A date in the
+   header never changes a curve, or how far it reaches.
 4. A file marked as already corrected is never corrected again. Any other has its own rig's
    correction subtracted, once.
 5. A microphone that's hard to match never goes without a partner for the sake of an easier one.
@@ -54,7 +52,8 @@
 - Among rows such as `100;8000;0,5`, the line `;20000;1,5` is a damaged row, and not a comment.
 - `500, 1,9` is two numbers. A correction whose rows are all like `500,1,9` stops the run, since the 9
   could be a decimal or a phase. In a measurement, which always has a phase, that's three numbers.
-- A sweep may go up or down. A row at 0 Hz is left out.
+- A sweep may go up or down. A row at 0 Hz is left out, so a date may still stand below it.
+- A date's numbers are written without decimals, so `20.0 1.0 2027.0` is a row. The tolerance has no dates.
 - Frequencies go up to 10 MHz, and are rounded to 0.000001 Hz. Levels are within ±1000 dB.
 - Levels and phases are rounded to 0.001 when they're read and on the grid, and a tolerance is rounded
   down. Pairs are judged by the levels in the calibration files, and may differ by exactly the tolerance.

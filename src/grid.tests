@@ -1,5 +1,6 @@
 fn points(text: Str, per_octave: PointsPerOctave = 1) -> List<(Hertz, Decibels)> {
-  from_tolerance(Sheet(text), per_octave).map(point => (point.frequency, point.limit))
+  from_tolerance(Sheet(text, allow_dates: false), per_octave)
+    .map(point => (point.frequency, point.limit))
 }
 
 test "the grid has the octaves and the bands' edges, where the tighter band counts" {
@@ -47,9 +48,4 @@ test "whichever cell of whichever band is blank, the tolerance is refused" {
   bands[each(0..3)][each(0..3)] = ""
   separator = each(" ", "\t", ";", "; ", ",", ", ")
   expect points(bands.map(cells => cells.join(separator)).join("\n")) fails
-}
-
-test "a line that looks like a date is a row in the tolerance" {
-  expect points("20 30 2027\n30 100 1") fails BadTolerance.not_a_band(1)
-  expect points("20 30 2027\nfrom to dB") fails sheet.BadRow { line: 2, fault: :not_numbers }
 }

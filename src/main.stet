@@ -66,7 +66,7 @@ fn read_batch(options: Options) -> Batch {
   claim before grid.from_tolerance(bands, per_octave) {
     last io.read(path, _) returned contents
       and path == options.tolerance.path()
-      and bands == Sheet(contents)
+      and bands == Sheet(contents, allow_dates: false)
       and per_octave == options.points_per_octave
   }
 
@@ -86,7 +86,7 @@ fn read_batch(options: Options) -> Batch {
     last files_in returned found and result.sheets.size == found.size
   }
 
-  tolerance = Sheet(io.read(options.tolerance.path()))
+  tolerance = Sheet(io.read(options.tolerance.path()), allow_dates: false)
   points = grid.from_tolerance(tolerance, options.points_per_octave) catch e {
     fail BadInput { message: "{options.tolerance.text()}: {e}" }
   }

@@ -124,6 +124,20 @@ test "a band whose start was left blank isn't skipped" with scenarios {
   })
 }
 
+test "no line of the tolerance is taken for a date" with scenarios {
+  with_workshop(() => {
+    write_file("tolerance.txt", "20 30 2027\n30 100 1\n")
+    expect run_command("{setup} -o out in") == failure(
+      2,
+      "tolerance.txt: line 1: expected two frequencies and a tolerance of 0 to 1000 dB",
+    )
+
+    write_file("tolerance.txt", "20 30 2027\nfrom to dB\n")
+    expect run_command("{setup} -o out in")
+      == failure(2, "tolerance.txt: line 2: expected a row of numbers")
+  })
+}
+
 test "a microphone that was measured twice isn't paired with itself" with scenarios {
   with_workshop(() => {
     rest = "\nRig: East\n500 0 0\n2000 0 0\n"

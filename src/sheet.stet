@@ -4,7 +4,8 @@ import unicode
 // The text keeps the whitespace at its end, where a tab may stand for a colon.
 pub data Line { number: Int, text: Text }
 
-// `header` has the lines above the first row of numbers, and every comment, wherever it stands.
+// `header` has the lines above the first row of numbers, any date above the first reading, and
+// every comment, wherever it stands.
 pub data Sheet { header: List<Line> = [], body: List<Line> = [] }
 
 pub data Row { line: Int, numbers: List<F64> }
@@ -23,19 +24,37 @@ pub BadRow is Shown {
 const comment_marks = ascii_set("*#;")
 
 // This can't fail, so that even a file with damaged rows says which microphone it's for.
-pub fn Sheet.new(contents: [u8]) -> Sheet {
-  var sheet = Sheet {}
+pub fn Sheet.new(contents: [u8], allow_dates: Bool = true) -> Sheet {
+  var sheet = Sheet {}, may_be_date = allow_dates
   for index, bytes in contents.split('\n').list() {
     line = Line { number: index + 1, text: decode(bytes).trim_suffix("\r").trim_start() }
     if line.text.is_empty() { continue }
-    if sheet.is_comment(line) or (sheet.body.is_empty() and split_cells(line.text) is none) {
+    if sheet.is_comment(line)
+        or (sheet.body.is_empty() and split_cells(line.text) is none)
+        or (may_be_date and is_date(line.text)) {
       sheet.header.push(line)
     } else {
       sheet.body.push(line)
+
+      // A row at 0 Hz is left out of the curve, so it isn't the first reading.
+      may_be_date = may_be_date and split_cells(line.text)?.numbers[0] == 0.0
     }
   }
 
   sheet
+}
+
+// The day and the month may come in either order.
+fn is_date(text: Str) -> Bool {
+  parts = unicode
+    .split_where(text, c => not (unicode.is_letter(c) or c.is_digit()))
+    .filter(part => not part.is_empty())
+  [some(day), some(month), some(year)] = parts.map(part => part.to_int()) else return false
+  if not (1 <= day <= 31 and 1 <= month <= 31 and 2000 <= year <= 2099) { return false }
+
+  // "20 -1 2027", "20 .5 2027" and "20 1.2027" have a date's digits, but as signs and decimals.
+  cells = split_cells(text) else return true
+  cells.numbers.all(number => number >= 1.0) and cells.numbers.last() == F64(year)
 }
 
 pub fn Sheet.is_comment(self, line: Line) -> Bool {
