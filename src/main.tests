@@ -299,3 +299,35 @@ test "dates are told from the readings that look like them" with scenarios {
       == CommandResult { stdout: "2 pairs, 0 microphones unpaired, 0 files set aside\n" }
   })
 }
+
+test "a file that may say it's corrected isn't corrected on a guess" with scenarios {
+  with_workshop(() => {
+    lines = [
+      "Calibrated: yes",
+      "Reference subtracted",
+      "* KOMPENSERET=ja",
+      "Calibrated: no",
+      "Last calibrated: 2026-12-01",
+      "Calibrated: 2026-12-01",
+    ]
+    files = List.filled_by(lines.size, at => flat_under("Serial: {at + 1}\n{lines[at]}"))
+    reason =
+      "line 2: can't tell if the file is corrected; write 'Corrected: yes' or 'Corrected: no'"
+    expect run_on(files) == setting_aside("1 pair, 1 microphone unpaired, 3 files set aside", [
+      (0, reason),
+      (1, reason),
+      (2, reason),
+    ])
+  })
+}
+
+test "a clear mark says whether a calibrated file gets its correction" with scenarios {
+  with_workshop(() => {
+    files = [
+      flat_under("Serial: 1\nCalibrated: yes\nCorrected: yes", 4),
+      flat_under("Serial: 2\nReference subtracted\nCorrected: no"),
+    ]
+    expect run_on(files)
+      == CommandResult { stdout: "1 pair, 0 microphones unpaired, 0 files set aside\n" }
+  })
+}
