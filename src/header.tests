@@ -203,3 +203,58 @@ test "a no stands beside a line that agrees with it, or that's about something e
     expect not mark_in("{no}\n{note}")
   }
 }
+
+// The words of README.md that could be about the file or about its rig.
+fn each_calibrated() -> Str {
+  each(
+    "Calibrated",
+    "Kalibreret",
+    "Compensated",
+    "Kompenseret",
+    "Reference subtracted",
+    "Reference fratrukket",
+  )
+}
+
+test "a word for calibrated, alone or with a yes, is in doubt however its line is written" {
+  name = each_calibrated()
+  answer = if each(true, false) {
+    ""
+  } else {
+    "{each(": ", " = ", ";", "\t")}{each("yes", "Ja.", "TRUE", "1")}"
+  }
+
+  for label in [
+    Text(name),
+    name.upper_ascii(),
+    "{name}.",
+    "\"{name}\"",
+    name.replace(" ", "\u{a0}"),
+  ] {
+    for fill in ["", " \r", ",,", ";;", "\t", ",\"\""] {
+      for start in ["Serial: 1\n", "Serial: 1\n* ", "20 0 0\n#", "20 0 0\n; "] {
+        expect mark_in("{start}{label}{answer}{fill}") fails BadHeader.unclear_mark(2)
+      }
+    }
+  }
+}
+
+test "a clear mark settles a word for calibrated, above it or below" {
+  line = "{each_calibrated()}{each("", ": yes")}"
+  (mark, says_yes) = if each(true, false) {
+    (Text(each_corrected()), true)
+  } else {
+    (each_no(), false)
+  }
+
+  expect mark_in("{mark}\n{line}") == says_yes and mark_in("{line}\n{mark}") == says_yes
+}
+
+test "a word for calibrated is an ordinary line with another answer, or in a longer name" {
+  name = each_calibrated()
+  for answer in ["no", "nej", "false", "0", "2026-12-01", "1 December", ""] {
+    expect not mark_in("{name}: {answer}")
+  }
+
+  expect not mark_in("Last {name}: 2026-12-01\nNot {name}\nRig {name}: yes")
+}
