@@ -3,9 +3,9 @@
 ## Open questions about the spec
 - **What do the rigs' headers really say?** The spec has no sample file. The program looks for the
   serial number, the rig and the corrected mark under the English and Danish names in README.md.
-- **Do the rigs or the staff have other words for "corrected"?** A file that only says `Calibrated: yes`
-  or `Reference subtracted` is corrected again. Such files could be set aside, but raw ones may use
-  those words about the rig.
+- **Does `Calibrated:` with a blank answer count as the name alone?** It's taken as another answer, so
+  the file is corrected. The same goes for the other five names, and for `=`. But a name with only commas,
+  semicolons or tabs after it, as a spreadsheet fills out a row, is alone, and sets the file aside.
 - **Does any rig use `S/N` for signal to noise?** It's read as the serial number, so `S/N: 74 dB` beside a
   Serial line sets the file aside. That label could be dropped.
 - **Does any rig write UTF-16, or end its lines with CR alone?** Such a file is set aside, and since its

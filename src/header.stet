@@ -119,11 +119,10 @@ pub fn is_corrected(sheet: Sheet) -> Bool {
     every line in sheet.header { mark_on(line) is none or mark_on(line) == result }
   }
 
-  // Only a mark makes a file corrected. Without one, the header mustn't mention a correction at
-  // all.
+  // Only a mark makes a file corrected. Without one, no line may so much as hint at a correction.
   claim if succeeds {
     (any line in sheet.header { mark_on(line) == result })
-      or (not result and every line in sheet.header { not mentions_correction(line) })
+      or (not result and every line in sheet.header { not hints_at_correction(line) })
   }
 
   // Whatever its marks are, a file isn't passed on for correction if a line says that that's done.
@@ -132,13 +131,13 @@ pub fn is_corrected(sheet: Sheet) -> Bool {
   }
 
   // A file is only refused for a mark that's unclear, marks that disagree, a no that another line
-  // disputes, or a mention with no mark.
+  // disputes, or a hint with no mark.
   claim if every line in sheet.header { mark_on(line) succeeds } {
     spec says_yes = any line in sheet.header { mark_on(line) == true }
     spec says_no = any line in sheet.header { mark_on(line) == false }
-    spec is_mentioned = any line in sheet.header { mentions_correction(line) }
+    spec has_hint = any line in sheet.header { hints_at_correction(line) }
     spec is_disputed = any line in sheet.header { seems_corrected(line) }
-    fails == if says_yes { says_no } else if says_no { is_disputed } else { is_mentioned }
+    fails == if says_yes { says_no } else if says_no { is_disputed } else { has_hint }
   }
 
   var found: Bool? = none
@@ -163,7 +162,7 @@ pub fn is_corrected(sheet: Sheet) -> Bool {
   if found is some(mark) { return mark }
 
   // This may be a mark in words that we don't know, and a wrong guess would correct the file twice.
-  if sheet.header.first_where(mentions_correction) is some(line) {
+  if sheet.header.first_where(hints_at_correction) is some(line) {
     fail BadHeader.unclear_mark(line.number)
   }
 
@@ -180,9 +179,31 @@ fn mark_on(line: Line) -> Bool? {
   fail BadHeader.unclear_mark(line.number)
 }
 
+fn hints_at_correction(line: Line) -> Bool { mentions_correction(line) or says_calibrated(line) }
+
 fn mentions_correction(line: Line) -> Bool {
   text = line.text.lower_ascii()
   correction_stems.any(stem => text.contains(stem))
+}
+
+// These could be about the file or about its rig, so they're no mark.
+const calibrated_labels = [
+  "calibrated",
+  "kalibreret",
+  "compensated",
+  "kompenseret",
+  "reference subtracted",
+  "reference fratrukket",
+]
+
+// A label is still alone on its line if a spreadsheet has filled out the row.
+const row_fill = ascii_set(",;\t \"")
+
+fn says_calibrated(line: Line) -> Bool {
+  entry = entry_on(Line { ..line, text: line.text.trim().trim_chars(row_fill) })
+  if not calibrated_labels.has(key_of(entry.label)) { return false }
+  answer = entry.value else return true
+  yes_or_no(as_label(answer)) == true
 }
 
 const correction_nouns = ["correction", "korrektion", "korrigering"]
