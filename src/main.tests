@@ -331,3 +331,13 @@ test "a clear mark says whether a calibrated file gets its correction" with scen
       == CommandResult { stdout: "1 pair, 0 microphones unpaired, 0 files set aside\n" }
   })
 }
+
+test "signal to noise isn't taken for a serial number" with scenarios {
+  with_workshop(() => {
+    headers = ["Serial: 7\nS/N: 74 dB", "S/N: 74\nS/N: 73,5dB(A)", "S/N: 74 DB"]
+    expect run_on(headers.map(header => flat_under(header)))
+      == setting_aside("1 pair, 0 microphones unpaired, 1 file set aside", [
+        (2, "there is no Serial line"),
+      ])
+  })
+}
