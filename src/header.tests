@@ -258,3 +258,30 @@ test "a word for calibrated is an ordinary line with another answer, or in a lon
 
   expect not mark_in("Last {name}: 2026-12-01\nNot {name}\nRig {name}: yes")
 }
+
+test "signal to noise gives a file no serial number, and takes none away" (
+  tenths: i16,
+  rest: Text,
+) {
+  whole = Int(tenths) / 10
+  number = each("{whole}", "{whole}.{Int(tenths).abs() % 10}", "{whole},{Int(tenths).abs() % 10}")
+  for label in ["S/N: ", "* s/n=", "S/N;\"", "S/N\t"] {
+    for space in ["", " ", "  ", "\u{a0}", "\t"] {
+      for unit in ["dB", "DB", "db", "Db"] {
+        line = "{label}{number}{space}{unit}{rest.replace("\n", " ")}"
+        expect serial_in(line) fails BadHeader.missing(:serial)
+        expect serial_in("{line}\nSerial: 7") == "7"
+        expect serial_keys(Sheet("{line}\nSerial: 7\n20 0 0\n{line}")) == ["7"]
+      }
+    }
+  }
+}
+
+test "only an S/N line that begins with a number and dB is signal to noise" {
+  for serial in ["74", "dB74", "A74dB", "74-dB", "74d"] {
+    expect serial_in("S/N: {serial}") == serial
+  }
+
+  expect serial_in("{each("Serial", "Serienr.")}: 74dB") == "74dB"
+  expect serial_in(each("Serial: 74 dB", "S/N: 74 redo, 3 dB low")) fails BadHeader.not_one_word(1)
+}
