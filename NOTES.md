@@ -6,8 +6,6 @@
 - **Does `Calibrated:` with a blank answer count as the name alone?** It's taken as another answer, so
   the file is corrected. The same goes for the other five names, and for `=`. But a name with only commas,
   semicolons or tabs after it, as a spreadsheet fills out a row, is alone, and sets the file aside.
-- **Does any rig use `S/N` for signal to noise?** It's read as the serial number, so `S/N: 74 dB` beside a
-  Serial line sets the file aside. That label could be dropped.
 - **Does any rig write UTF-16, or end its lines with CR alone?** Such a file is set aside, and since its
   serial number can't be read, another file for that microphone is still used.
 - **Does phase count towards a match?** The spec names one tolerance. It's taken to be in dB, so

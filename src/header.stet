@@ -1,6 +1,6 @@
 // Reads which microphone and rig a file is for, and whether it's already corrected.
 import unicode
-import ./sheet { Line, Sheet }
+import ./sheet { Line, Sheet, parse_number }
 
 // A serial number, or a rig's name. Compare names by their keys, which ignore case and how
 // wide the spaces are.
@@ -259,7 +259,15 @@ fn name_on(line: Line, field: Field) -> Name? {
   entry = entry_on(line)
   if field_called(entry.label) != field { return none }
   name = Name((try entry.value).trim_chars(name_padding))
+
+  // S/N also stands for signal to noise.
+  if entry.label == "s/n" and starts_with_decibels(name.key) { return none }
   if name.key.is_empty() { none } else { name }
+}
+
+fn starts_with_decibels(key: Str) -> Bool {
+  (number, some(_)) = key.cut_text("db") else return false
+  parse_number(number.trim()) is not none
 }
 
 fn as_label(text: Str) -> Text { unicode.name_key(text.trim_chars(padding).trim_suffix(".")) }

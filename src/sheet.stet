@@ -132,7 +132,7 @@ fn parse_cells(cells: [Str]) -> Cells? {
   }
 }
 
-fn parse_number(cell: Str) -> F64? {
+pub fn parse_number(cell: Str) -> F64? {
   // A comma at either end is a separator, as in "20, 1, 5".
   if cell.starts_with(",") or cell.ends_with(",") { return none }
   number = try cell.replace(",", ".").to_float()
