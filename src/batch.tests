@@ -154,3 +154,17 @@ test "a serial number may have padding around it, and any other punctuation in i
   batch = batch_of([good("{padding}A{padding}"), good("A{each("-", "#", "/", ".", ":", "(")}2")])
   expect batch.microphones().size == 2 and batch.microphones()[0].serial.key == "a"
 }
+
+test "a file in UTF-16 or with CR alone is set aside, and puts no serial number in doubt" {
+  text = good("A{each("", " ", ";;", " # redo")}")
+  var batch = batch_of([good("A"), text.replace("\n", "\r")])
+  batch.add_measurement("wide", Sheet(text.bytes.flat_map(byte => [byte, 0])))
+  expect batch.file_names() == ["A.txt"]
+  expect batch.set_aside.map(entry => entry.reason)
+    == ["line 1: the name has a tab or a control character in it", "there is no Serial line"]
+}
+
+test "a control character doesn't end a serial number as a space does" {
+  batch = batch_of([good("A"), good("A{each("\u{b}", "\u{c}", "\u{85}", "\u{2028}")}2")])
+  expect batch.file_names() == ["A.txt"] and batch.set_aside.size == 1
+}
