@@ -13,10 +13,15 @@ fn key_of(text: Str) -> Text { unicode.name_key(unicode.words(text).join(" ")) }
 
 // A word loses its own padding too, such as the closing quote in `"7" redo`.
 fn Name.first_word(self) -> Name {
-  words = unicode
-    .split_where(@text, c => c.is_space() or c is ',' | ';')
-    .map(word => word.trim_chars(padding))
+  // This is all the rest of a file whose lines end in CR alone, and is refused as unprintable.
+  if @text.has('\r') { return self }
+
+  words = unicode.split_where(@text, ends_word).map(word => word.trim_chars(padding))
   Name(words.first_where(word => not word.is_empty()) else "")
+}
+
+fn ends_word(c: Char) -> Bool {
+  c is '\t' | ',' | ';' or (c.is_space() and not c.is_unsafe_to_print())
 }
 
 pub table Field | label: Str {
