@@ -1,19 +1,12 @@
 # Notes
 
 ## Open questions about the spec
-- **What do the rigs' headers really say?** The spec has no sample file. The program looks for the
-  serial number, the rig and the corrected mark under the English and Danish names in README.md.
 - **Does `Calibrated:` with a blank answer count as the name alone?** It's taken as another answer, so
   the file is corrected. The same goes for the other five names, and for `=`. But a name with only commas,
   semicolons or tabs after it, as a spreadsheet fills out a row, is alone, and sets the file aside.
-- **Does any rig write UTF-16, or end its lines with CR alone?** Such a file is set aside, and since its
-  serial number can't be read, another file for that microphone is still used.
-- **Does phase count towards a match?** The spec names one tolerance. It's taken to be in dB, so
-  phase is corrected and written out, but not compared.
-- **Should curves be aligned, say at 1 kHz, before they're compared?** They aren't, so a difference
-  in sensitivity counts against a pair.
-- **May different models be paired?** The spec doesn't mention models, so a run is taken to be one
-  model. Nothing is remembered between runs, so take sold microphones out of the next run's input.
+- **Is `08 01,2027` or `08 01.2027` ever a date?** It's read as a row of two numbers, since a correction
+  may well begin with `10 1,2030`. As a date it would extend a correction that has no phase. It sets a
+  measurement aside, and in a correction with phase it stops the run.
 
 ## Rules that must always hold
 1. No microphone appears in two pairs, or is paired with itself, even if a note or a date follows its
@@ -57,6 +50,10 @@
   down. Pairs are judged by the levels in the calibration files, and may differ by exactly the tolerance.
 - Values between readings lie on a straight line over a logarithmic frequency axis, however far apart
   the readings are. Phase takes the short way around, and is written above -180 and up to 180.
+- Phase is corrected and written out, but not compared.
+- Curves aren't aligned, at 1 kHz or anywhere else, so a difference in sensitivity counts against a pair.
+- A run is taken to be one model. Nothing is remembered between runs, so take sold microphones out of the
+  next run's input.
 - The closest match is the one with the most tolerance to spare at its worst frequency. Ties go to the
   microphone that's harder to match, and then to the serial number that comes first as text, so the order
   of the files doesn't matter.
