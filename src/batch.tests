@@ -168,3 +168,7 @@ test "a control character doesn't end a serial number as a space does" {
   batch = batch_of([good("A"), good("A{each("\u{b}", "\u{c}", "\u{85}", "\u{2028}")}2")])
   expect batch.file_names() == ["A.txt"] and batch.set_aside.size == 1
 }
+
+test "a stray CR in a note doesn't hide the serial number before it" {
+  expect batch_of([good("A"), good("A 2\ra")]).file_names() == []
+}

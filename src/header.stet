@@ -12,9 +12,9 @@ pub fn Name.new(text: Str) -> Name { Name { text, key: key_of(text) } }
 fn key_of(text: Str) -> Text { unicode.name_key(unicode.words(text).join(" ")) }
 
 // A word loses its own padding too, such as the closing quote in `"7" redo`.
-fn Name.first_word(self) -> Name {
-  // This is all the rest of a file whose lines end in CR alone, and is refused as unprintable.
-  if @text.has('\r') { return self }
+fn Name.first_word(self, sheet: Sheet) -> Name {
+  // A file whose lines end in CR alone is read as one line, and is refused as unprintable.
+  if sheet.header.size + sheet.body.size == 1 and @text.has('\r') { return self }
 
   words = unicode.split_where(@text, ends_word).map(word => word.trim_chars(padding))
   Name(words.first_where(word => not word.is_empty()) else "")
@@ -84,13 +84,13 @@ pub fn optional_name(sheet: Sheet, field: Field) -> Name? {
   }
 
   claim if succeeds and field == :serial and result is some(serial) {
-    serial.key == serial.first_word().key
+    serial.key == serial.first_word(sheet).key
   }
 
   var found: Name? = none
   for line in sheet.header {
     name = name_on(line, field) else continue
-    if field == :serial and name.first_word().key != name.key {
+    if field == :serial and name.first_word(sheet).key != name.key {
       fail BadHeader.not_one_word(line.number)
     }
 
@@ -109,13 +109,13 @@ pub fn optional_name(sheet: Sheet, field: Field) -> Name? {
 // with a note after it.
 pub fn serial_keys(sheet: Sheet) -> List<Text> {
   claim every line in sheet.header + sheet.body {
-    if name_on(line, :serial) is some(serial) { result.has(serial.first_word().key) }
+    if name_on(line, :serial) is some(serial) { result.has(serial.first_word(sheet).key) }
   }
 
   claim if required_name(sheet, :serial) returns serial { result.has(serial.key) }
 
-  sheet.header.filter_map(line => name_on(line, :serial)?.first_word().key)
-    + sheet.body.filter_map(line => name_on(line, :serial)?.first_word().key)
+  sheet.header.filter_map(line => name_on(line, :serial)?.first_word(sheet).key)
+    + sheet.body.filter_map(line => name_on(line, :serial)?.first_word(sheet).key)
 }
 
 pub fn is_corrected(sheet: Sheet) -> Bool {
