@@ -1,15 +1,12 @@
 // Chooses which microphones are sold as pairs.
 import graph { Graph }
 import ./calibration { Calibration }
-import ./curve { Decibels, Frequency }
+import ./comparison { Margin, is_match, margin_of, within_tolerance }
 import ./grid { Grid }
 import ./matching { Matching }
 
 // `match_count` is how many of the others it's within tolerance of. Fewer is harder to match.
 pub data Unit { microphone: Calibration, match_count: Int }
-
-// The least tolerance that two microphones have to spare, and the lowest frequency where that's so.
-pub data Margin { spare: Decibels, frequency: Frequency }
 
 pub data Pair { first: Unit, second: Unit, margin: Margin }
 
@@ -58,15 +55,6 @@ pub fn pick(microphones: [Calibration], points: Grid) -> Picks {
   Picks { pairs: list_pairs(units, chosen, points), unpaired: list_unpaired(units, chosen) }
 }
 
-spec fn within_tolerance(a: Calibration, b: Calibration, points: Grid) -> Bool {
-  every i, point in points {
-    i < a.readings.size
-      and i < b.readings.size
-      and a.readings[i].level.units - b.readings[i].level.units <= point.limit.units
-      and b.readings[i].level.units - a.readings[i].level.units <= point.limit.units
-  }
-}
-
 spec fn Unit.key(self) -> Str { @microphone.serial.key }
 spec fn Pair.has(self, key: Str) -> Bool { @first.key() == key or @second.key() == key }
 
@@ -90,31 +78,6 @@ spec fn are_distinct(units: [Unit]) -> Bool {
   every i in 0..units.size {
     every j in 0..i { units[i].key() != units[j].key() }
   }
-}
-
-fn spare_at(a: Calibration, b: Calibration, points: Grid, index: Size) -> Decibels {
-  difference: Decibels = a.readings[index].level - b.readings[index].level
-  points[index].limit - difference.abs()
-}
-
-fn is_match(a: Calibration, b: Calibration, points: Grid) -> Bool {
-  claim result == within_tolerance(a, b, points)
-
-  for index in 0..points.size {
-    if spare_at(a, b, points, index) < 0 { return false }
-  }
-
-  true
-}
-
-fn margin_of(a: Calibration, b: Calibration, points: Grid) -> Margin {
-  var least = Margin { spare: spare_at(a, b, points, 0), frequency: points[0].frequency }
-  for index, point in points {
-    spare = spare_at(a, b, points, index)
-    if spare < least.spare { least = Margin { spare, frequency: point.frequency } }
-  }
-
-  least
 }
 
 // Microphones that are equally hard to match keep their order.

@@ -1,5 +1,6 @@
 import random
 import ./batch { Batch }
+import ./curve { Decibels }
 import ./sheet { Sheet }
 
 // Each microphone is given as its levels at 500 Hz, where 1 dB is allowed, and 1 kHz, where 0.5 is.
