@@ -28,7 +28,7 @@ test "a mistake in the bands is refused" {
   expect points("# nothing yet") fails BadTolerance.no_bands
   expect points(
     each("2O 100 1\n100 200 1", "20 100", "20 100 -0.0001", "0 100 1", "20 100 1 1")
-  ) fails BadTolerance.not_a_band(1)
+  ) fails BadTolerance.not_a_band(1, :without_phase)
   expect points(each("100 100 1", "20 10.000 1")) fails BadTolerance.backward(1)
   expect points(each("20 100 1\n101 200 1", "20 100 1\n99 200 1")) fails BadTolerance.gap(2)
 }
@@ -48,4 +48,32 @@ test "whichever cell of whichever band is blank, the tolerance is refused" {
   bands[each(0..3)][each(0..3)] = ""
   separator = each(" ", "\t", ";", "; ", ",", ", ")
   expect points(bands.map(cells => cells.join(separator)).join("\n")) fails
+}
+
+fn points_with_phase(text: Str) -> List<(Hertz, Decibels, Degrees)> {
+  from_tolerance(Sheet(text, allow_dates: false), 1, :with_phase)
+    .map(point => (point.frequency, point.limit, point.phase_limit))
+}
+
+test "on a shared edge the tighter limit counts, for dB and degrees separately" {
+  expect points_with_phase("500 1000 0,5 20\n1000 2000 1 5\n2000 4000 0,25 7,5")
+    == [(500, 0.5, 20), (1000, 0.5, 5), (2000, 0.25, 5), (4000, 0.25, 7.5)]
+}
+
+test "any phase limit is read exactly, and a fourth decimal never loosens it" (limit: PhaseLimit) {
+  expect points_with_phase("20 21 1 {limit}{each("", "9")}") == [(20, 1, limit), (21, 1, limit)]
+}
+
+test "where bands have a phase limit, each needs one, from 0 to 180 degrees" {
+  expect points_with_phase("20,21,1,0\n21,22,1,180") == [(20, 1, 0), (21, 1, 0), (22, 1, 180)]
+  expect points_with_phase(
+    "20 100 1 10\n100 200 1 {each("", "-0.0001", "180.001", "10 10")}"
+  ) fails BadTolerance.not_a_band(2, :with_phase)
+}
+
+test "whichever cell of a band with phase is blank, it's refused" {
+  var bands: List<List<Str>> = [["20", "100", "1", "20"], ["100", "800", "0.5", "10"]]
+  bands[each(0..2)][each(0..4)] = ""
+  separator = each(" ", "\t", ";", "; ", ",", ", ")
+  expect points_with_phase(bands.map(cells => cells.join(separator)).join("\n")) fails
 }

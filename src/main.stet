@@ -63,11 +63,12 @@ fn files_in(named: [cli.File]) -> List<Path> {
 
 fn read_batch(options: Options) -> Batch {
   // The grid is the one that the tolerance file and the options ask for.
-  claim before grid.from_tolerance(bands, per_octave) {
+  claim before grid.from_tolerance(bands, per_octave, columns) {
     last io.read(path, _) returned contents
       and path == options.tolerance.path()
       and bands == Sheet(contents, allow_dates: false)
       and per_octave == options.points_per_octave
+      and columns == :without_phase
   }
 
   claim if succeeds {
