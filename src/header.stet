@@ -1,9 +1,11 @@
-// Reads which microphone and rig a file is for, and whether it's already corrected.
+// Reads which microphone, rig and model a file is for, whether it's already corrected, and a
+// model's limit on sensitivity.
 import unicode
+import ./grid { Limit }
 import ./sheet { Line, Sheet, parse_number }
 
-// A serial number, or a rig's name. Compare names by their keys, which ignore case and how
-// wide the spaces are.
+// A serial number, or a rig's or a model's name. Compare names by their keys, which ignore case and
+// how wide the spaces are.
 pub type Name { pub readonly text: Text, pub readonly key: Text }
   claim @key == key_of(@text)
 
@@ -28,12 +30,16 @@ pub table Field | label: Str {
   serial        | "Serial"
   rig           | "Rig"
   corrected     | "Corrected"
+  model         | "Model"
+  sensitivity   | "Sensitivity"
 }
 
 table field_called(label: Str) -> Field? {
   "serial" or "serial number" or "serial no" or "s/n" => :serial
   "serienummer" or "serienr"         => :serial
   "rig" or "test rig" or "målestand" => :rig
+  "model"                            => :model
+  "sensitivity" or "følsomhed"       => :sensitivity
   else                               => none
 }
 
@@ -59,6 +65,7 @@ pub type BadHeader =
   | contradiction(line: Int, field: Field)
   | unclear_mark(line: Int)
   | disputed_no(line: Int)
+  | not_a_limit(line: Int)
 
 pub BadHeader is Shown {
   fn text(self) -> Text {
@@ -70,6 +77,7 @@ pub BadHeader is Shown {
       :unclear_mark(line) => "line {line}: can't tell if the file is corrected; write 'Corrected: yes' or 'Corrected: no'"
       :disputed_no(line) =>
         "line {line}: this seems to say that the file is corrected, but its mark says no"
+      :not_a_limit(line) => "line {line}: expected a sensitivity of 0 to 1000 dB"
     }
   }
 }
@@ -116,6 +124,37 @@ pub fn serial_keys(sheet: Sheet) -> List<Text> {
 
   sheet.header.filter_map(line => name_on(line, :serial)?.first_word(sheet).key)
     + sheet.body.filter_map(line => name_on(line, :serial)?.first_word(sheet).key)
+}
+
+// The most that two microphones of a model may differ by at 1000 Hz.
+pub fn sensitivity(sheet: Sheet) -> Limit {
+  // Some line gives this limit, and none gives another.
+  claim if succeeds {
+    (any line in sheet.header { sensitivity_on(line) == result }) and every line in sheet.header {
+      sensitivity_on(line) is none or sensitivity_on(line) == result
+    }
+  }
+
+  var found: Limit? = none
+  for line in sheet.header {
+    limit = sensitivity_on(line) else continue
+    if found is none { found = limit }
+    if found != limit { fail BadHeader.contradiction(line.number, :sensitivity) }
+  }
+
+  found else fail BadHeader.missing(:sensitivity)
+}
+
+fn sensitivity_on(line: Line) -> Limit? {
+  value = try value_on(line, :sensitivity)
+  limit_in(value) else fail BadHeader.not_a_limit(line.number)
+}
+
+fn limit_in(value: Str) -> Limit? {
+  // Without its comma, ",5" would be ten times as loose.
+  if value.starts_with(",") { return none }
+  number = key_of(value.trim_chars(name_padding))
+  grid.limit_of(try parse_number(number.trim_suffix("db").trim()))
 }
 
 pub fn is_corrected(sheet: Sheet) -> Bool {
@@ -254,6 +293,11 @@ fn entry_on(line: Line) -> Entry {
 
   end = text.find_in(separators) else text.size
   Entry { label: as_label(text[..end]), value: Text(text[end..].trim_chars(padding)) }
+}
+
+pub fn value_on(line: Line, field: Field) -> Text? {
+  entry = entry_on(line)
+  if field_called(entry.label) == field { entry.value } else { none }
 }
 
 // A spreadsheet fills out a row with commas. They aren't padding for a mark, or a blank answer
