@@ -1,6 +1,6 @@
 // Collects one run's files: the rigs' corrections, and a calibration for each microphone.
 import ./calibration { Calibration, Corrections, Measurement }
-import ./grid { Grid }
+import ./catalog { Catalog }
 import ./header { Name }
 import ./response
 import ./sheet { Sheet }
@@ -8,7 +8,7 @@ import ./sheet { Sheet }
 pub data SetAside { file: Text, reason: Text }
 
 pub type Batch {
-  pub readonly points: Grid,
+  pub readonly catalog: Catalog,
   pub readonly corrections: Corrections = Map(),
   correction_sheets: List<Sheet> = [],
   first_files: Map<Text, Text> = Map(),  // By serial key, including files that were set aside.
@@ -22,7 +22,7 @@ pub type Batch {
 
   // Each microphone is just what `calibrate` made of one of the files.
   claim every _, microphone in @accepted {
-    any sheet in @sheets { is_made_from(microphone, sheet, @corrections, @points) }
+    any sheet in @sheets { is_made_from(microphone, sheet, @corrections, @catalog) }
   }
 
   // No other file, even a damaged one, has its serial number.
@@ -43,10 +43,11 @@ spec fn is_made_from(
   microphone: Calibration,
   sheet: Sheet,
   corrections: Corrections,
-  points: Grid,
+  catalog: Catalog,
 ) -> Bool {
   Measurement.read(sheet) returns measurement
-    and calibration.calibrate(measurement, corrections, points) returns made
+    and catalog.criteria_for(sheet) returns criteria
+    and calibration.calibrate(measurement, corrections, criteria) returns made
     and made == microphone
 }
 
@@ -69,7 +70,7 @@ pub Refusal is Shown {
 
 const max_file_name_bytes = 255
 
-pub fn Batch.new(take points: Grid) -> Batch { Batch { points } }
+pub fn Batch.new(take catalog: Catalog) -> Batch { Batch { catalog } }
 
 // Add all the corrections before any measurement.
 pub fn Batch.add_correction(edit self, sheet: Sheet) {
@@ -94,14 +95,15 @@ pub fn Batch.add_correction(edit self, sheet: Sheet) {
 // A file that can't be used is set aside, so that it doesn't hold up the others.
 pub fn Batch.add_measurement(edit self, file: Str, sheet: Sheet) {
   claim @sheets == old @sheets + [sheet]
-  claim @points == old @points and identical(@corrections, old @corrections)
+  claim @catalog == old @catalog and identical(@corrections, old @corrections)
 
   // No file goes missing: each is either used or set aside.
   claim @accepted.size + @set_aside.size == old @accepted.size + old @set_aside.size + 1
 
   // A good file with a new serial number is used, unless it's a correction.
   claim if Measurement.read(sheet) returns measurement
-      and calibration.calibrate(measurement, old @corrections, old @points) returns made
+      and (old @catalog).criteria_for(sheet) returns criteria
+      and calibration.calibrate(measurement, old @corrections, criteria) returns made
       and not (old @first_files).has(made.serial.key)
       and not (old @correction_sheets).has(sheet)
       and made.file_name().size <= max_file_name_bytes {
@@ -136,7 +138,8 @@ fn Batch.accept(edit self, file: Str, sheet: Sheet) {
   serial = header.required_name(sheet, :serial)
   if repeated.has(serial.key) { fail Refusal.same_serial(@first_files[serial.key]) }
   if @correction_sheets.has(sheet) { fail Refusal.is_correction }
-  microphone = calibration.calibrate(Measurement.read(sheet), @corrections, @points)
+  criteria = @catalog.criteria_for(sheet)
+  microphone = calibration.calibrate(Measurement.read(sheet), @corrections, criteria)
   if microphone.file_name().size > max_file_name_bytes { fail Refusal.serial_too_long }
   @accepted[microphone.serial.key] = microphone
 }
@@ -146,7 +149,7 @@ pub fn Batch.microphones(self) -> List<Calibration> {
   claim calibration.have_distinct_serials(result)
   claim is_permutation(result, @accepted.values())
   claim every microphone in result {
-    any sheet in @sheets { is_made_from(microphone, sheet, @corrections, @points) }
+    any sheet in @sheets { is_made_from(microphone, sheet, @corrections, @catalog) }
   }
 
   @accepted.values().sorted_by(microphone => microphone.serial.key[..])

@@ -1,7 +1,9 @@
 import ./curve
+import ./grid
+import ./model { Model }
 
 fn batch_of(files: [Str]) -> Batch {
-  var batch = Batch(grid.from_tolerance(Sheet("500 1000 1"), 1))
+  var batch = Batch(Catalog.of_tolerance(grid.from_tolerance(Sheet("500 1000 1"), 1)))
   batch.add_correction(Sheet("Rig: East\n500 1\n1000 1"))
   for index, text in files { batch.add_measurement("file{index}", Sheet(text)) }
   batch
@@ -171,4 +173,36 @@ test "a control character doesn't end a serial number as a space does" {
 
 test "a stray CR in a note doesn't hide the serial number before it" {
   expect batch_of([good("A"), good("A 2\ra")]).file_names() == []
+}
+
+// K1's grid ends at 1 kHz, as rig East's correction does, and K2's goes on to 2 kHz.
+fn batch_of_models(files: [Text]) -> Batch {
+  var catalog = Catalog()
+  catalog.add(Model.read(Sheet("Model: K1\nSensitivity: 1\n500 1000 1 10"), 1))
+  catalog.add(Model.read(Sheet("Model: K2\nSensitivity: 1\n500 2000 1 10"), 1))
+  var batch = Batch(catalog)
+  batch.add_correction(Sheet("Rig: East\nModel: 4191\n500 1\n1000 1"))
+  for index, text in files { batch.add_measurement("file{index}", Sheet(text)) }
+  batch
+}
+
+test "a curve and its rig's correction need only reach their own model's grid" {
+  batch = batch_of_models([
+    "Model: K1\nSensitivity: 12 mV/Pa\n{good("A")}",
+    "Model: K2\n{good("B")}",
+    "Model: K2\n{good("C")}\n2000 0 0",
+    "Model: K2\nCorrected: yes\n{good("D")}\n2000 0 0",
+  ])
+  expect batch.microphones().map(each => (each.serial.text, each.readings.size))
+    == [("A", 2), ("D", 3)]
+  expect batch.set_aside.map(entry => entry.reason)
+    == ["the readings don't reach 2000 Hz", "the rig's correction doesn't reach 2000 Hz"]
+}
+
+test "a serial number is in doubt whichever model its other file names" {
+  other = each("Model: K1", "Model: K2", "Model: K9", "Model: K1\nModel: K2", "")
+  var texts: List<Text> = ["Model: K1\n{good("A")}", "Model: K1\n{good("B")}"]
+  texts.insert(each(0, 2), "{other}\nCorrected: yes\n{good("A")}\n2000 0 0")
+  batch = batch_of_models(texts)
+  expect batch.file_names() == ["B.txt"] and batch.set_aside.size == 2
 }

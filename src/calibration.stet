@@ -1,4 +1,5 @@
-// Turns one rig's measurement into a corrected curve on the common grid.
+// Turns one rig's measurement into a corrected curve on the grid where it will be compared.
+import ./catalog { Criteria }
 import ./curve { Curve, Frequency, Level, Reading }
 import ./grid { Grid }
 import ./header { Name }
@@ -10,9 +11,10 @@ pub data Measurement { serial: Name, rig: Name?, is_corrected: Bool, response: C
 // Each rig's correction, by the key of its name.
 pub type Corrections = Map<Text, Curve>
 
-// It has one reading for each point of the grid.
+// It has one reading for each point of its grid.
 pub type Calibration {
   pub readonly serial: Name,
+  pub readonly model: Name?,  // As the model's file spells it, and none under a tolerance.
   pub readonly rig: Name?,
   pub readonly readings: List<Reading>,
 }
@@ -53,23 +55,29 @@ pub fn Measurement.read(sheet: Sheet) -> Measurement {
   }
 }
 
-pub fn calibrate(measurement: Measurement, corrections: Corrections, points: Grid) -> Calibration {
+pub fn calibrate(
+  measurement: Measurement,
+  corrections: Corrections,
+  criteria: Criteria,
+) -> Calibration {
   claim if succeeds {
-    result.serial == measurement.serial and result.readings.size == points.size
+    result.serial == measurement.serial
+      and result.model == criteria.model_name()
+      and result.readings.size == criteria.points().size
   }
 
   // Nothing is made up for a frequency outside the range that was measured.
   claim if succeeds {
-    every point in points { measurement.response.spans(point.frequency) }
+    every point in criteria.points() { measurement.response.spans(point.frequency) }
   }
 
   // A measurement that's marked as corrected is only resampled, whatever corrections there are.
   claim if measurement.is_corrected {
-    succeeds == every point in points { measurement.response.spans(point.frequency) }
+    succeeds == every point in criteria.points() { measurement.response.spans(point.frequency) }
   }
 
   claim if measurement.is_corrected and succeeds {
-    every i, point in points {
+    every i, point in criteria.points() {
       measurement.response.at(point.frequency) == result.readings[i]
     }
   }
@@ -78,7 +86,7 @@ pub fn calibrate(measurement: Measurement, corrections: Corrections, points: Gri
   claim if not measurement.is_corrected and succeeds {
     measurement.rig is some(rig)
       and corrections.get(rig.key) is some(correction)
-      and every i, point in points {
+      and every i, point in criteria.points() {
         correction.spans(point.frequency)
           and measurement.response.at(point.frequency) is some(measured)
           and correction.at(point.frequency) is some(offset)
@@ -86,14 +94,19 @@ pub fn calibrate(measurement: Measurement, corrections: Corrections, points: Gri
       }
   }
 
-  var readings = resample(measurement.response, points)
+  var readings = resample(measurement.response, criteria.points())
   if not measurement.is_corrected {
     rig = measurement.rig else fail Uncalibrated.no_rig
     correction = corrections.get(rig.key) else fail Uncalibrated.unknown_rig(rig)
     readings = subtract(readings, correction)
   }
 
-  Calibration { serial: measurement.serial, rig: measurement.rig, readings }
+  Calibration {
+    serial: measurement.serial,
+    model: criteria.model_name(),
+    rig: measurement.rig,
+    readings,
+  }
 }
 
 spec fn is_difference(difference: Reading, measured: Reading, offset: Reading) -> Bool {
@@ -145,6 +158,7 @@ fn subtract(readings: [Reading], correction: Curve) -> List<Reading> {
 // The file is marked as corrected, so it can be given to a later run as a measurement.
 pub fn Calibration.file_contents(self) -> Text {
   var contents = "* Serial: {@serial.text}\n"
+  if @model is some(model) { contents.add("* Model: {model.text}\n") }
   if @rig is some(rig) { contents.add("* Rig: {rig.text}\n") }
   contents.add("* Corrected: yes\n* Frequency (Hz), level (dB), phase (degrees)\n")
   for reading in @readings {

@@ -1,3 +1,5 @@
+import ./model { Model }
+
 const octaves: Grid = [
   grid.Point { frequency: 500, limit: 1 },
   grid.Point { frequency: 1000, limit: 1 },
@@ -12,8 +14,8 @@ fn rigs() -> Corrections {
   ])
 }
 
-fn calibrated(text: Str) -> Text {
-  calibrate(Measurement.read(Sheet(text)), rigs(), octaves).file_contents()
+fn calibrated(text: Str, criteria: Criteria = :tolerance(octaves)) -> Text {
+  calibrate(Measurement.read(Sheet(text)), rigs(), criteria).file_contents()
 }
 
 const sweep = "500 1 170\n2000 3 170"
@@ -98,4 +100,28 @@ test "no name makes a calibration file lose its mark, or its microphone" (
   text = "Serial: {name_from(serial)}\nRig: {name_from(rig)}\nCorrected: yes\n{sweep}"
   first = calibrated(text) catch header.BadHeader(_) { return }
   expect calibrated(first) == first
+}
+
+fn model_called(name: Str) -> Criteria {
+  :model(Model.read(Sheet("Model: {name}\nSensitivity: 1\n1000 2000 1 10"), 1))
+}
+
+test "a model's calibration file has its name and its grid, and the real levels" {
+  expect calibrated("Serial: A1\nModel: K1\nRig: West\n{sweep}", model_called("k1")) == """
+    * Serial: A1
+    * Model: k1
+    * Rig: West
+    * Corrected: yes
+    * Frequency (Hz), level (dB), phase (degrees)
+    1000\t3.000\t170.000
+    2000\t4.000\t170.000
+
+    """
+}
+
+test "no model's name makes a calibration file lose its mark, or its model" (name: Pieces) {
+  criteria = model_called(name_from(name)) catch header.BadHeader(_) { return }
+  first = calibrated("Serial: A1\nRig: East\n{sweep}", criteria)
+  expect calibrated(first, criteria) == first
+  expect header.required_name(Sheet(first), :model) == criteria.model_name()
 }

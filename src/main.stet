@@ -4,6 +4,7 @@ import file_trees
 import io
 import system
 import ./batch { Batch }
+import ./catalog { Catalog }
 import ./grid
 import ./pairing
 import ./report { OutputFile }
@@ -33,7 +34,7 @@ claim before save_results(_, files) {
   last read_batch returned collected
     and last pairing.pick(microphones, points) returned picks
     and microphones == collected.microphones()
-    and points == collected.points
+    and points == collected.catalog.entries[0].points()
     and files == report.files(collected, microphones, picks)
 }
 
@@ -72,7 +73,7 @@ fn read_batch(options: Options) -> Batch {
   }
 
   claim if succeeds {
-    last grid.from_tolerance returned made and result.points == made
+    last grid.from_tolerance returned made and result.catalog == Catalog.of_tolerance(made)
   }
 
   // A measurement is what was read from the file that it's listed as.
@@ -92,7 +93,7 @@ fn read_batch(options: Options) -> Batch {
     fail BadInput { message: "{options.tolerance.text()}: {e}" }
   }
 
-  var collected = Batch(points)
+  var collected = Batch(Catalog.of_tolerance(points))
   for file in files_in(options.corrections) {
     correction = Sheet(io.read(file))
     collected.add_correction(correction) catch e {
@@ -145,7 +146,7 @@ fn main() -> u8 {
   }
 
   microphones = collected.microphones()
-  picks = pairing.pick(microphones, collected.points)
+  picks = pairing.pick(microphones, collected.catalog.entries[0].points())
   save_results(options.out.path(), report.files(collected, microphones, picks)) catch e {
     out = options.out.text()
     if e.code == "exists" {

@@ -1,18 +1,20 @@
 import random
 import ./batch { Batch }
+import ./catalog { Catalog }
 import ./curve { Decibels }
 import ./sheet { Sheet }
 
 // Each microphone is given as its levels at 500 Hz, where 1 dB is allowed, and 1 kHz, where 0.5 is.
 // Its serial number is its position.
 fn picks_of(levels: [(Decibels, Decibels)]) -> Picks {
-  var collected = Batch(grid.from_tolerance(Sheet("500 700 1\n700 1000 0.5"), 1))
+  points = grid.from_tolerance(Sheet("500 700 1\n700 1000 0.5"), 1)
+  var collected = Batch(Catalog.of_tolerance(points))
   for index, (low, high) in levels {
     text = "Serial: {index}\nCorrected: yes\n500 {low} 0\n700 0 0\n1000 {high} 0"
     collected.add_measurement("file", Sheet(text))
   }
 
-  pick(collected.microphones(), collected.points)
+  pick(collected.microphones(), points)
 }
 
 fn Unit.number(self) -> Int {
