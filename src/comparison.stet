@@ -1,12 +1,21 @@
 // Compares two microphones: whether they may be a pair, and how much they have to spare.
 import ./calibration { Calibration }
-import ./curve { Decibels, Frequency }
+import ./catalog { Criteria }
+import ./curve { Decibels, Degrees, Frequency }
 import ./grid { Grid }
+import ./model { Model, reference_frequency }
 
 // The least tolerance that two microphones have to spare, and the lowest frequency where that's so.
 pub data Margin { spare: Decibels, frequency: Frequency }
 
-pub spec fn within_tolerance(a: Calibration, b: Calibration, points: Grid) -> Bool {
+pub spec fn may_pair(a: Calibration, b: Calibration, criteria: Criteria) -> Bool {
+  match criteria {
+    :tolerance(points) => within_tolerance(a, b, points)
+    :model(model) => meets_data_sheet(a, b, model)
+  }
+}
+
+spec fn within_tolerance(a: Calibration, b: Calibration, points: Grid) -> Bool {
   every i, point in points {
     i < a.readings.size
       and i < b.readings.size
@@ -15,27 +24,106 @@ pub spec fn within_tolerance(a: Calibration, b: Calibration, points: Grid) -> Bo
   }
 }
 
-fn spare_at(a: Calibration, b: Calibration, points: Grid, index: Size) -> Decibels {
-  difference: Decibels = a.readings[index].level - b.readings[index].level
-  points[index].limit - difference.abs()
+spec fn meets_data_sheet(a: Calibration, b: Calibration, model: Model) -> Bool {
+  model.points.size <= a.readings.size
+    and model.points.size <= b.readings.size
+    and (a.readings[model.reference].level.units - b.readings[model.reference].level.units).abs()
+      <= model.sensitivity.units
+    and every i, point in model.points {
+      (relative_level(a, model, i) - relative_level(b, model, i)).abs() <= point.limit.units
+        and within_angle(a.readings[i].phase, b.readings[i].phase, point.phase_limit)
+    }
 }
 
-pub fn is_match(a: Calibration, b: Calibration, points: Grid) -> Bool {
-  claim result == within_tolerance(a, b, points)
+// In thousandths of a dB above the microphone's own level at 1000 Hz.
+spec fn relative_level(microphone: Calibration, model: Model, index: Size) -> Int {
+  require index < microphone.readings.size, model.reference < microphone.readings.size
 
+  microphone.readings[index].level.units - microphone.readings[model.reference].level.units
+}
+
+// Whether a turn of at most `limit`, one way or the other, leads from one angle to the other.
+spec fn within_angle(a: Degrees, b: Degrees, limit: Degrees) -> Bool {
+  (a.units - b.units).floor_mod(360_000) <= limit.units
+    or (b.units - a.units).floor_mod(360_000) <= limit.units
+}
+
+pub fn is_match(a: Calibration, b: Calibration, criteria: Criteria) -> Bool {
+  claim result == may_pair(a, b, criteria)
+
+  match criteria {
+    :tolerance(points) => levels_match(a, b, points, offset: 0)
+    :model(model) => sensitivity_difference(a, b, model) <= model.sensitivity
+      and levels_match(a, b, model.points, offset: level_gap(a, b, model.reference))
+      and phases_match(a, b, model.points)
+  }
+}
+
+pub fn margin_of(a: Calibration, b: Calibration, criteria: Criteria) -> Margin {
+  match criteria {
+    :tolerance(points) => level_margin(a, b, points, offset: 0)
+    :model(model) => {
+      response = level_margin(a, b, model.points, offset: level_gap(a, b, model.reference))
+      spare = model.sensitivity - sensitivity_difference(a, b, model)
+      if (response.spare, response.frequency) < (spare, reference_frequency) { return response }
+      Margin { spare, frequency: reference_frequency }
+    }
+  }
+}
+
+pub fn sensitivity_difference(a: Calibration, b: Calibration, model: Model) -> Decibels {
+  level_gap(a, b, model.reference).abs()
+}
+
+pub fn largest_phase_difference(a: Calibration, b: Calibration, points: Grid) -> Degrees {
+  var largest: Degrees = 0
+  for index in 0..points.size { largest = max(largest, phase_difference(a, b, index)) }
+  largest
+}
+
+fn level_gap(a: Calibration, b: Calibration, index: Size) -> Decibels {
+  a.readings[index].level - b.readings[index].level
+}
+
+// `offset` is how far `a` may lie above `b` throughout, without that counting as a difference.
+fn spare_at(
+  a: Calibration,
+  b: Calibration,
+  points: Grid,
+  offset: Decibels,
+  index: Size,
+) -> Decibels {
+  points[index].limit - (level_gap(a, b, index) - offset).abs()
+}
+
+fn levels_match(a: Calibration, b: Calibration, points: Grid, offset: Decibels) -> Bool {
   for index in 0..points.size {
-    if spare_at(a, b, points, index) < 0 { return false }
+    if spare_at(a, b, points, offset, index) < 0 { return false }
   }
 
   true
 }
 
-pub fn margin_of(a: Calibration, b: Calibration, points: Grid) -> Margin {
-  var least = Margin { spare: spare_at(a, b, points, 0), frequency: points[0].frequency }
+fn level_margin(a: Calibration, b: Calibration, points: Grid, offset: Decibels) -> Margin {
+  var least = Margin { spare: spare_at(a, b, points, offset, 0), frequency: points[0].frequency }
   for index, point in points {
-    spare = spare_at(a, b, points, index)
+    spare = spare_at(a, b, points, offset, index)
     if spare < least.spare { least = Margin { spare, frequency: point.frequency } }
   }
 
   least
+}
+
+// This goes the short way around.
+fn phase_difference(a: Calibration, b: Calibration, index: Size) -> Degrees {
+  turn: Degrees = a.readings[index].phase - b.readings[index].phase
+  min(turn.abs(), 360 - turn.abs())
+}
+
+fn phases_match(a: Calibration, b: Calibration, points: Grid) -> Bool {
+  for index, point in points {
+    if phase_difference(a, b, index) > point.phase_limit { return false }
+  }
+
+  true
 }

@@ -32,9 +32,9 @@ Options is cli.Cli {
 // of its microphones, on its own grid.
 claim before save_results(_, files) {
   last read_batch returned collected
-    and last pairing.pick(microphones, points) returned picks
+    and last pairing.pick(microphones, criteria) returned picks
     and microphones == collected.microphones()
-    and points == collected.catalog.entries[0].points()
+    and criteria == collected.catalog.entries[0]
     and files == report.files(collected, microphones, picks)
 }
 
@@ -146,7 +146,7 @@ fn main() -> u8 {
   }
 
   microphones = collected.microphones()
-  picks = pairing.pick(microphones, collected.catalog.entries[0].points())
+  picks = pairing.pick(microphones, collected.catalog.entries[0])
   save_results(options.out.path(), report.files(collected, microphones, picks)) catch e {
     out = options.out.text()
     if e.code == "exists" {

@@ -1,11 +1,11 @@
 // Chooses which microphones are sold as pairs.
 import graph { Graph }
 import ./calibration { Calibration }
-import ./comparison { Margin, is_match, margin_of, within_tolerance }
-import ./grid { Grid }
+import ./catalog { Criteria }
+import ./comparison { Margin, is_match, margin_of, may_pair }
 import ./matching { Matching }
 
-// `match_count` is how many of the others it's within tolerance of. Fewer is harder to match.
+// `match_count` is how many of the others it may be paired with. Fewer is harder to match.
 pub data Unit { microphone: Calibration, match_count: Int }
 
 pub data Pair { first: Unit, second: Unit, margin: Margin }
@@ -13,15 +13,15 @@ pub data Pair { first: Unit, second: Unit, margin: Margin }
 // Both lists begin with the hardest to match.
 pub data Picks { pairs: List<Pair>, unpaired: List<Unit> }
 
-pub fn pick(microphones: [Calibration], points: Grid) -> Picks {
+pub fn pick(microphones: [Calibration], criteria: Criteria) -> Picks {
   proved require calibration.have_distinct_serials(microphones)
 
   // No microphone is in two pairs, or in one pair twice.
   claim are_disjoint(result.pairs)
 
-  // Every pair meets the tolerance at every grid frequency.
+  // Every pair meets its limits, at every grid frequency.
   claim every pair in result.pairs {
-    within_tolerance(pair.first.microphone, pair.second.microphone, points)
+    may_pair(pair.first.microphone, pair.second.microphone, criteria)
   }
 
   // The lists hold the microphones that were given, unchanged, and no others.
@@ -39,20 +39,20 @@ pub fn pick(microphones: [Calibration], points: Grid) -> Picks {
 
   claim are_distinct(result.unpaired)
 
-  units = hardest_first(microphones, points)
+  units = hardest_first(microphones, criteria)
   edges = Graph.parallel_filled_by(units.size, (matches, node) => {
     for other, unit in units {
-      if other != node and is_match(units[node].microphone, unit.microphone, points) {
+      if other != node and is_match(units[node].microphone, unit.microphone, criteria) {
         matches.push(other)
       }
     }
   })
 
   chosen = matching.by_priority(edges, (a, b) => {
-    margin_of(units[a].microphone, units[b].microphone, points).spare.units
+    margin_of(units[a].microphone, units[b].microphone, criteria).spare.units
   })
 
-  Picks { pairs: list_pairs(units, chosen, points), unpaired: list_unpaired(units, chosen) }
+  Picks { pairs: list_pairs(units, chosen, criteria), unpaired: list_unpaired(units, chosen) }
 }
 
 spec fn Unit.key(self) -> Str { @microphone.serial.key }
@@ -81,7 +81,7 @@ spec fn are_distinct(units: [Unit]) -> Bool {
 }
 
 // Microphones that are equally hard to match keep their order.
-fn hardest_first(microphones: [Calibration], points: Grid) -> List<Unit> {
+fn hardest_first(microphones: [Calibration], criteria: Criteria) -> List<Unit> {
   claim if calibration.have_distinct_serials(microphones) { are_distinct(result) }
   claim every unit in result { microphones.has(unit.microphone) }
   claim every microphone in microphones { is_listed(microphone.serial.key, result) }
@@ -91,11 +91,11 @@ fn hardest_first(microphones: [Calibration], points: Grid) -> List<Unit> {
   claim every unit in result {
     any index, microphone in microphones {
       unit.microphone == microphone
-        and unit.match_count == matches_among(microphones, index, microphones.size, points)
+        and unit.match_count == matches_among(microphones, index, microphones.size, criteria)
     }
   }
 
-  counts = match_counts(microphones, points)
+  counts = match_counts(microphones, criteria)
   var units = List<Unit>()
   for index, microphone in microphones {
     units.push(Unit { microphone, match_count: counts[index] })
@@ -105,18 +105,18 @@ fn hardest_first(microphones: [Calibration], points: Grid) -> List<Unit> {
   units
 }
 
-// How many of the microphones before `end` are within tolerance of the one at `index`.
-spec fn matches_among(microphones: [Calibration], index: Int, end: Int, points: Grid) -> Int {
+// How many of the microphones before `end` may be paired with the one at `index`.
+spec fn matches_among(microphones: [Calibration], index: Int, end: Int, criteria: Criteria) -> Int {
   if not (0 <= index < microphones.size and 0 < end <= microphones.size) { return 0 }
   last = end - 1
-  matches = last != index and within_tolerance(microphones[index], microphones[last], points)
-  matches_among(microphones, index, last, points) + if matches { 1 } else { 0 }
+  matches = last != index and may_pair(microphones[index], microphones[last], criteria)
+  matches_among(microphones, index, last, criteria) + if matches { 1 } else { 0 }
 }
 
-fn match_counts(microphones: [Calibration], points: Grid) -> List<Int> {
+fn match_counts(microphones: [Calibration], criteria: Criteria) -> List<Int> {
   claim result.size == microphones.size
   claim every index, count in result {
-    count == matches_among(microphones, index, microphones.size, points)
+    count == matches_among(microphones, index, microphones.size, criteria)
   }
 
   var counts = List.filled(microphones.size, 0)
@@ -128,11 +128,11 @@ fn match_counts(microphones: [Calibration], points: Grid) -> List<Int> {
           microphones,
           i,
           if i < b { a + 1 } else if i < a { a } else if i == a { b } else { 0 },
-          points,
+          criteria,
         )
       }
 
-      if is_match(microphones[a], microphones[b], points) {
+      if is_match(microphones[a], microphones[b], criteria) {
         counts[a] += 1
         counts[b] += 1
       }
@@ -142,11 +142,11 @@ fn match_counts(microphones: [Calibration], points: Grid) -> List<Int> {
   counts
 }
 
-fn list_pairs(units: [Unit], chosen: Matching, points: Grid) -> List<Pair> {
+fn list_pairs(units: [Unit], chosen: Matching, criteria: Criteria) -> List<Pair> {
   require chosen.partners.size == units.size
   claim if are_distinct(units) { are_disjoint(result) }
   claim every pair in result {
-    within_tolerance(pair.first.microphone, pair.second.microphone, points)
+    may_pair(pair.first.microphone, pair.second.microphone, criteria)
   }
 
   claim every pair in result { units.has(pair.first) and units.has(pair.second) }
@@ -178,14 +178,14 @@ fn list_pairs(units: [Unit], chosen: Matching, points: Grid) -> List<Pair> {
     second = units[partner]
 
     // Nothing proves that the search keeps to the graph's edges.
-    if not is_match(first.microphone, second.microphone, points) {
+    if not is_match(first.microphone, second.microphone, criteria) {
       panic("the matching only pairs microphones that match")
     }
 
     pairs.push(Pair {
       first,
       second,
-      margin: margin_of(first.microphone, second.microphone, points),
+      margin: margin_of(first.microphone, second.microphone, criteria),
     })
   }
 

@@ -2,6 +2,7 @@ import random
 import ./batch { Batch }
 import ./catalog { Catalog }
 import ./curve { Decibels }
+import ./grid
 import ./sheet { Sheet }
 
 // Each microphone is given as its levels at 500 Hz, where 1 dB is allowed, and 1 kHz, where 0.5 is.
@@ -14,7 +15,7 @@ fn picks_of(levels: [(Decibels, Decibels)]) -> Picks {
     collected.add_measurement("file", Sheet(text))
   }
 
-  pick(collected.microphones(), points)
+  pick(collected.microphones(), :tolerance(points))
 }
 
 fn Unit.number(self) -> Int {
