@@ -29,13 +29,13 @@ Options is cli.Cli {
 }
 
 // What's saved is the report on the batch that was read, and on the pairs that were picked from all
-// of its microphones, on its own grid.
+// of its microphones, by its own catalog.
 claim before save_results(_, files) {
   last read_batch returned collected
-    and last pairing.pick(microphones, criteria) returned picks
+    and last pairing.pick_by_model(microphones, used) returned groups
     and microphones == collected.microphones()
-    and criteria == collected.catalog.entries[0]
-    and files == report.files(collected, microphones, picks)
+    and used == collected.catalog
+    and files == report.files(collected, microphones, groups)
 }
 
 // Nothing is written or removed in any other way.
@@ -146,8 +146,8 @@ fn main() -> u8 {
   }
 
   microphones = collected.microphones()
-  picks = pairing.pick(microphones, collected.catalog.entries[0])
-  save_results(options.out.path(), report.files(collected, microphones, picks)) catch e {
+  groups = pairing.pick_by_model(microphones, collected.catalog)
+  save_results(options.out.path(), report.files(collected, microphones, groups)) catch e {
     out = options.out.text()
     if e.code == "exists" {
       return complain(3, "{out} already exists; name a new folder")
@@ -161,6 +161,6 @@ fn main() -> u8 {
     exit_code = complain(1, "set aside {entry.file}: {entry.reason}")
   }
 
-  Console.print(report.summary(collected, picks))
+  Console.print(report.summary(collected, groups))
   exit_code
 }

@@ -1,7 +1,7 @@
 // Chooses which microphones are sold as pairs.
 import graph { Graph }
 import ./calibration { Calibration }
-import ./catalog { Criteria }
+import ./catalog { Catalog, Criteria }
 import ./comparison { Margin, is_match, margin_of, may_pair }
 import ./matching { Matching }
 
@@ -13,7 +13,59 @@ pub data Pair { first: Unit, second: Unit, margin: Margin }
 // Both lists begin with the hardest to match.
 pub data Picks { pairs: List<Pair>, unpaired: List<Unit> }
 
-pub fn pick(microphones: [Calibration], criteria: Criteria) -> Picks {
+// The picks among one model's microphones, or among all of them under a tolerance.
+pub data Group { criteria: Criteria, picks: Picks }
+
+pub fn pick_by_model(microphones: [Calibration], catalog: Catalog) -> List<Group> {
+  proved require calibration.have_distinct_serials(microphones)
+
+  // Each model's picks depend on nothing but its own microphones and its own limits.
+  claim result.size == catalog.entries.size
+  claim every i, criteria in catalog.entries {
+    result[i].criteria == criteria
+      and result[i].picks == pick(judged_by(criteria, microphones), criteria)
+  }
+
+  // No pair mixes two models, or breaks its model's limits.
+  claim every group in result {
+    every pair in group.picks.pairs {
+      pair.first.microphone.model == group.criteria.model_name()
+        and pair.second.microphone.model == group.criteria.model_name()
+        and may_pair(pair.first.microphone, pair.second.microphone, group.criteria)
+    }
+  }
+
+  // Each microphone is paired or listed as unpaired under its own model, and under no other.
+  claim every group in result {
+    every microphone in microphones {
+      group.picks.has(microphone.serial.key) == (microphone.model == group.criteria.model_name())
+    }
+  }
+
+  claim every i in 0..result.size {
+    every j in 0..i {
+      result[i].criteria.model_name() != result[j].criteria.model_name()
+    }
+  }
+
+  var groups = List<Group>()
+  for criteria in catalog.entries {
+    groups.push(Group { criteria, picks: pick(judged_by(criteria, microphones), criteria) })
+  }
+
+  groups
+}
+
+fn judged_by(criteria: Criteria, microphones: [Calibration]) -> List<Calibration> {
+  claim if calibration.have_distinct_serials(microphones) {
+    calibration.have_distinct_serials(result)
+  }
+
+  name = criteria.model_name()
+  microphones.filter(microphone => microphone.model == name)
+}
+
+fn pick(microphones: [Calibration], criteria: Criteria) -> Picks {
   proved require calibration.have_distinct_serials(microphones)
 
   // No microphone is in two pairs, or in one pair twice.
@@ -57,6 +109,8 @@ pub fn pick(microphones: [Calibration], criteria: Criteria) -> Picks {
 
 spec fn Unit.key(self) -> Str { @microphone.serial.key }
 spec fn Pair.has(self, key: Str) -> Bool { @first.key() == key or @second.key() == key }
+
+spec fn Picks.has(self, key: Str) -> Bool { is_paired(key, @pairs) or is_listed(key, @unpaired) }
 
 spec fn is_paired(key: Str, pairs: [Pair]) -> Bool {
   any pair in pairs { pair.has(key) }

@@ -3,6 +3,7 @@ import ./batch { Batch }
 import ./catalog { Catalog }
 import ./curve { Decibels }
 import ./grid
+import ./model { Model }
 import ./sheet { Sheet }
 
 // Each microphone is given as its levels at 500 Hz, where 1 dB is allowed, and 1 kHz, where 0.5 is.
@@ -133,4 +134,56 @@ test "no other choice of pairs serves the hard ones better" {
     expect order.map(index => pairs.any(((a, b)) => a == index or b == index))
       == best_served(order.map(index => quarters[index]), 0, List.filled(count, false))
   }
+}
+
+// Each microphone is given as its model, A or B, and a level and a phase that it has throughout.
+fn groups_of(microphones: [(Str, Decibels, Int)], limits_of_b: Str) -> List<Group> {
+  var catalog = Catalog()
+  catalog.add(Model.read(Sheet("Model: B\n{limits_of_b}"), 1))
+  catalog.add(Model.read(Sheet("Model: A\nSensitivity: 1\n500 2000 2 10"), 1))
+  var collected = Batch(catalog)
+  for index, (model, level, phase) in microphones {
+    rows = "250 {level} {phase}\n4000 {level} {phase}"
+    collected.add_measurement("file", Sheet("Serial: {index}\nModel: {model}\nCorrected\n{rows}"))
+  }
+
+  pick_by_model(collected.microphones(), catalog)
+}
+
+const like_a = "Sensitivity: 1\n500 2000 2 10"
+
+test "microphones of two models are never partners, however alike they are" {
+  groups = groups_of([("B", 0, 0), ("A", 0, 0), ("B", 1, 0)], like_a)
+  expect groups.map(group => group.picks.numbers()) == [[], [(0, 2)]]
+  expect groups[0].picks.unpaired.map(unit => (unit.number(), unit.match_count)) == [(1, 0)]
+}
+
+test "the closest match goes by dB, and phase only rules partners out" {
+  microphones: List<(Str, Decibels, Int)> = [
+    ("A", 0, 0),
+    ("A", 0.2, 0),
+    ("A", 0.1, 10),
+    ("A", 0.4, 0),
+    ("A", 0, 21),
+  ]
+  picks = groups_of(microphones, like_a)[0].picks
+  expect picks.numbers() == [(0, 2), (1, 3)]
+  expect picks.pairs.all(pair => pair.first.match_count == 3)
+  expect picks.unpaired.map(unit => (unit.number(), unit.match_count)) == [(4, 0)]
+}
+
+type MixedBatch = List<(Bool, Quarters, Quarters)> where it.size <= 12
+
+test "one model's limits and microphones never change another's curves or pairs" (
+  mixed: MixedBatch,
+  sensitivity: grid.Limit,
+  phase_limit: grid.PhaseLimit,
+) {
+  microphones = mixed.map(((is_a, level, phase)) => {
+    (if is_a { "A" } else { "B" }, Decibels.units(250 * level), 3 * phase)
+  })
+
+  without_b = microphones.map(each => (if each.0 == "A" { "A" } else { "C" }, each.1, each.2))
+  limits = "Sensitivity: {sensitivity}\n{each("250 1000", "700 4000", "20 20000")} 0 {phase_limit}"
+  expect groups_of(microphones, limits)[0] == groups_of(without_b, like_a)[0]
 }

@@ -2,15 +2,16 @@
 import csv
 import ./batch { Batch }
 import ./calibration { Calibration }
+import ./comparison
 import ./curve
-import ./pairing { Picks }
+import ./pairing { Group }
 
 pub const calibration_folder = "calibration"
 
 // The name is relative to the folder of results.
 pub data OutputFile { name: Text, contents: Text }
 
-pub fn files(collected: Batch, microphones: [Calibration], picks: Picks) -> List<OutputFile> {
+pub fn files(collected: Batch, microphones: [Calibration], groups: [Group]) -> List<OutputFile> {
   // Each microphone's curve goes into the file that's named after it, and then come the lists.
   claim result.size == microphones.size + 3
   claim every i, microphone in microphones {
@@ -26,36 +27,67 @@ pub fn files(collected: Batch, microphones: [Calibration], picks: Picks) -> List
     contents: microphone.file_contents(),
   })
 
-  output.push(OutputFile { name: "pairs.csv", contents: pairs_table(picks) })
-  output.push(OutputFile { name: "unpaired.csv", contents: unpaired_table(picks) })
+  output.push(OutputFile { name: "pairs.csv", contents: pairs_table(groups) })
+  output.push(OutputFile { name: "unpaired.csv", contents: unpaired_table(groups) })
   output.push(OutputFile { name: "set-aside.csv", contents: set_aside_table(collected) })
   output
 }
 
-pub fn summary(collected: Batch, picks: Picks) -> Text {
-  pairs = picks.pairs.size.with_noun("pair", "pairs")
-  unpaired = picks.unpaired.size.with_noun("microphone", "microphones")
+// A line for each model, if there are any, and then one for the whole run.
+pub fn summary(collected: Batch, groups: [Group]) -> Text {
+  var lines = ""
+  for group in groups {
+    if group.criteria is :model(model) { lines.add("{model.name.text}: {counts([group])}\n") }
+  }
+
   set_aside = collected.set_aside.size.with_noun("file", "files")
-  "{pairs}, {unpaired} unpaired, {set_aside} set aside"
+  "{lines}{counts(groups)}, {set_aside} set aside"
 }
 
-fn pairs_table(picks: Picks) -> Text {
-  var writer = table_with(["first", "second", "margin_db", "margin_at_hz"])
-  for pair in picks.pairs {
-    writer.write_cell(pair.first.microphone.serial.text)
-    writer.write_cell(pair.second.microphone.serial.text)
-    writer.write_cell("{pair.margin.spare}")
-    writer.write_cell(curve.hertz_text(pair.margin.frequency))
-    writer.end_row()
+fn counts(groups: [Group]) -> Text {
+  pairs = groups.sum(group => group.picks.pairs.size)
+  unpaired = groups.sum(group => group.picks.unpaired.size)
+  "{pairs.with_noun("pair", "pairs")}, {unpaired.with_noun("microphone", "microphones")} unpaired"
+}
+
+fn has_models(groups: [Group]) -> Bool { groups.any(group => group.criteria is :model(_)) }
+
+fn pairs_table(groups: [Group]) -> Text {
+  var columns: List<Text> = ["first", "second", "margin_db", "margin_at_hz"]
+  if has_models(groups) { columns += ["model", "sensitivity_db", "phase_deg"] }
+  var writer = table_with(columns)
+  for group in groups {
+    for pair in group.picks.pairs {
+      first = pair.first.microphone
+      second = pair.second.microphone
+      writer.write_cell(first.serial.text)
+      writer.write_cell(second.serial.text)
+      writer.write_cell("{pair.margin.spare}")
+      writer.write_cell(curve.hertz_text(pair.margin.frequency))
+      if group.criteria is :model(model) {
+        writer.write_cell(model.name.text)
+        writer.write_cell("{comparison.sensitivity_difference(first, second, model)}")
+        writer.write_cell("{comparison.largest_phase_difference(first, second, model.points)}")
+      }
+
+      writer.end_row()
+    }
   }
 
   writer.take_text()
 }
 
-fn unpaired_table(picks: Picks) -> Text {
-  var writer = table_with(["serial", "possible_partners"])
-  for unit in picks.unpaired {
-    writer.write_row([unit.microphone.serial.text, "{unit.match_count}"])
+fn unpaired_table(groups: [Group]) -> Text {
+  var columns: List<Text> = ["serial", "possible_partners"]
+  if has_models(groups) { columns.push("model") }
+  var writer = table_with(columns)
+  for group in groups {
+    for unit in group.picks.unpaired {
+      writer.write_cell(unit.microphone.serial.text)
+      writer.write_cell("{unit.match_count}")
+      if group.criteria is :model(model) { writer.write_cell(model.name.text) }
+      writer.end_row()
+    }
   }
 
   writer.take_text()
