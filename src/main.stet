@@ -6,23 +6,26 @@ import system
 import ./batch { Batch }
 import ./catalog { Catalog }
 import ./grid
+import ./model { Model }
 import ./pairing
 import ./report { OutputFile }
 import ./sheet { Sheet }
 
 // Corrects microphones' frequency responses, and picks matched pairs.
 data Options {
-  tolerance: cli.File,  // the bands, as lines of: from Hz, to Hz, allowed difference in dB
+  tolerance: cli.File?,  // the bands, as lines of: from Hz, to Hz, allowed difference in dB
+  models: List<cli.File>,  // a model's limits, or a folder of them, in place of --tolerance
   corrections: List<cli.File>,  // a rig's correction, or a folder of them
   out: cli.File,  // a new folder for the results
   points_per_octave: grid.PointsPerOctave = 12,  // how fine the common grid is
   measurements: Measurements,  // a microphone's file, or a folder of them
-}
+} where (tolerance is none) != models.is_empty(), "give either --tolerance or --models"
 
 type Measurements = List<cli.File> where it.size > 0
 
 Options is cli.Cli {
   tolerance as "-t --tolerance FILE"
+  models as "--models PATH"
   corrections as "-c --corrections PATH"
   out as "-o --out FOLDER"
   measurements as "MEASUREMENTS"
@@ -62,18 +65,67 @@ fn files_in(named: [cli.File]) -> List<Path> {
   files
 }
 
-fn read_batch(options: Options) -> Batch {
+fn read_tolerance(file: cli.File, points_per_octave: grid.PointsPerOctave) -> Catalog {
   // The grid is the one that the tolerance file and the options ask for.
   claim before grid.from_tolerance(bands, per_octave, columns) {
     last io.read(path, _) returned contents
-      and path == options.tolerance.path()
+      and path == file.path()
       and bands == Sheet(contents, allow_dates: false)
-      and per_octave == options.points_per_octave
+      and per_octave == points_per_octave
       and columns == :without_phase
   }
 
   claim if succeeds {
-    last grid.from_tolerance returned made and result.catalog == Catalog.of_tolerance(made)
+    last grid.from_tolerance returned made and result.entries == [:tolerance(made)]
+  }
+
+  tolerance = Sheet(io.read(file.path()), allow_dates: false)
+  points = grid.from_tolerance(tolerance, points_per_octave) catch e {
+    fail BadInput { message: "{file.text()}: {e}" }
+  }
+
+  Catalog.of_tolerance(points)
+}
+
+fn read_models(named: [cli.File], points_per_octave: grid.PointsPerOctave) -> Catalog {
+  // Each model is the one that a file and the options ask for, and no file is left out.
+  claim before Model.read(limits, per_octave) {
+    last io.read(_, _) returned contents
+      and limits == Sheet(contents, allow_dates: false)
+      and per_octave == points_per_octave
+  }
+
+  claim before Catalog.add(_, added) { last Model.read returned made and added == made }
+  claim if succeeds {
+    last files_in returned found and result.entries.size == found.size > 0
+  }
+
+  files = files_in(named)
+  if files.is_empty() { fail BadInput { message: "there are no models" } }
+  var models = Catalog()
+  for file in files {
+    limits = Sheet(io.read(file), allow_dates: false)
+    models.add(Model.read(limits, points_per_octave)) catch e {
+      fail BadInput { message: "{file.display()}: {e}" }
+    }
+  }
+
+  models
+}
+
+fn read_batch(options: Options) -> Batch {
+  // The batch goes by the tolerance or the models that the options name.
+  claim if succeeds and options.tolerance is some(file) {
+    last read_tolerance(path, per_octave) returned made
+      and path.path() == file.path()
+      and per_octave == options.points_per_octave
+      and result.catalog == made
+  }
+
+  claim if succeeds and options.tolerance is none {
+    last read_models(_, per_octave) returned made
+      and per_octave == options.points_per_octave
+      and result.catalog == made
   }
 
   // A measurement is what was read from the file that it's listed as.
@@ -88,12 +140,11 @@ fn read_batch(options: Options) -> Batch {
     last files_in returned found and result.sheets.size == found.size
   }
 
-  tolerance = Sheet(io.read(options.tolerance.path()), allow_dates: false)
-  points = grid.from_tolerance(tolerance, options.points_per_octave) catch e {
-    fail BadInput { message: "{options.tolerance.text()}: {e}" }
-  }
+  var collected = Batch(match options.tolerance {
+    some(file) => read_tolerance(file, options.points_per_octave)
+    none => read_models(options.models, options.points_per_octave)
+  })
 
-  var collected = Batch(Catalog.of_tolerance(points))
   for file in files_in(options.corrections) {
     correction = Sheet(io.read(file))
     collected.add_correction(correction) catch e {
