@@ -25,6 +25,9 @@ pub type Batch {
     any sheet in @sheets { is_made_from(microphone, sheet, @corrections, @catalog) }
   }
 
+  // Its model is in the catalog, so pairing model by model leaves none out.
+  claim every _, microphone in @accepted { @catalog.covers(microphone.model) }
+
   // No other file, even a damaged one, has its serial number.
   claim every i, sheet in @sheets {
     every key in header.serial_keys(sheet) {
@@ -151,6 +154,8 @@ pub fn Batch.microphones(self) -> List<Calibration> {
   claim every microphone in result {
     any sheet in @sheets { is_made_from(microphone, sheet, @corrections, @catalog) }
   }
+
+  claim every microphone in result { @catalog.covers(microphone.model) }
 
   @accepted.values().sorted_by(microphone => microphone.serial.key[..])
 }

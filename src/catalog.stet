@@ -31,6 +31,11 @@ pub type Catalog { pub readonly entries: List<Criteria> = [] }
     }
   }
 
+// A tolerance covers the microphones that have no model.
+pub spec fn Catalog.covers(self, model_name: Name?) -> Bool {
+  any entry in @entries { entry.model_name() == model_name }
+}
+
 pub type BadModel = second_file(Name) | unnamed(BadHeader) | unknown(Name)
 
 pub BadModel is Shown {
@@ -51,7 +56,7 @@ pub fn Catalog.of_tolerance(take points: Grid) -> Catalog {
 }
 
 pub fn Catalog.add(edit self, take model: Model) {
-  require every entry in @entries { entry is :model(_) }
+  proved require every entry in @entries { entry is :model(_) }
 
   // The model is added, and the others stay as they were.
   claim if succeeds {

@@ -27,19 +27,28 @@ spec fn within_tolerance(a: Calibration, b: Calibration, points: Grid) -> Bool {
 spec fn meets_data_sheet(a: Calibration, b: Calibration, model: Model) -> Bool {
   model.points.size <= a.readings.size
     and model.points.size <= b.readings.size
-    and (a.readings[model.reference].level.units - b.readings[model.reference].level.units).abs()
-      <= model.sensitivity.units
+    and sensitivity_to_spare(a, b, model) >= 0
     and every i, point in model.points {
-      (relative_level(a, model, i) - relative_level(b, model, i)).abs() <= point.limit.units
+      response_to_spare(a, b, model, i) >= 0
         and within_angle(a.readings[i].phase, b.readings[i].phase, point.phase_limit)
     }
 }
 
-// In thousandths of a dB above the microphone's own level at 1000 Hz.
-spec fn relative_level(microphone: Calibration, model: Model, index: Size) -> Int {
-  require index < microphone.readings.size, model.reference < microphone.readings.size
+// These two are in thousandths of a dB.
+spec fn sensitivity_to_spare(a: Calibration, b: Calibration, model: Model) -> Int {
+  model.sensitivity.units - (level_at(a, model.reference) - level_at(b, model.reference)).abs()
+}
 
-  microphone.readings[index].level.units - microphone.readings[model.reference].level.units
+spec fn response_to_spare(a: Calibration, b: Calibration, model: Model, index: Size) -> Int {
+  require index < model.points.size
+
+  aligned_a = level_at(a, index) - level_at(a, model.reference)
+  aligned_b = level_at(b, index) - level_at(b, model.reference)
+  model.points[index].limit.units - (aligned_a - aligned_b).abs()
+}
+
+spec fn level_at(microphone: Calibration, index: Size) -> Int {
+  microphone.readings.get(index)?.level.units else 0
 }
 
 // Whether a turn of at most `limit`, one way or the other, leads from one angle to the other.
@@ -60,6 +69,21 @@ pub fn is_match(a: Calibration, b: Calibration, criteria: Criteria) -> Bool {
 }
 
 pub fn margin_of(a: Calibration, b: Calibration, criteria: Criteria) -> Margin {
+  // A model's margin is the least that's to spare, in sensitivity or in response anywhere.
+  claim if criteria is :model(model) {
+    result.spare.units <= sensitivity_to_spare(a, b, model) and every i in 0..model.points.size {
+      result.spare.units <= response_to_spare(a, b, model, i)
+    }
+  }
+
+  claim if criteria is :model(model) {
+    (result.frequency == 1000 and result.spare.units == sensitivity_to_spare(a, b, model))
+      or any i, point in model.points {
+        result.frequency == point.frequency
+          and result.spare.units == response_to_spare(a, b, model, i)
+      }
+  }
+
   match criteria {
     :tolerance(points) => level_margin(a, b, points, offset: 0)
     :model(model) => {

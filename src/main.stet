@@ -123,7 +123,9 @@ fn read_batch(options: Options) -> Batch {
   }
 
   claim if succeeds and options.tolerance is none {
-    last read_models(_, per_octave) returned made
+    last read_models(named, per_octave) returned made
+      and named.size == options.models.size
+      and (every i, file in named { file.path() == options.models[i].path() })
       and per_octave == options.points_per_octave
       and result.catalog == made
   }

@@ -57,6 +57,10 @@ pub fn pick_by_model(microphones: [Calibration], catalog: Catalog) -> List<Group
 }
 
 fn judged_by(criteria: Criteria, microphones: [Calibration]) -> List<Calibration> {
+  claim every microphone in result {
+    microphones.has(microphone) and microphone.model == criteria.model_name()
+  }
+
   claim if calibration.have_distinct_serials(microphones) {
     calibration.have_distinct_serials(result)
   }
