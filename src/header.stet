@@ -141,10 +141,6 @@ pub fn sensitivity(sheet: Sheet) -> Limit {
       sensitivity_on(sheet.header[i]) returns seen and (seen is none or seen == found)
     }
 
-    invariant found is none or any i in 0..at {
-      sensitivity_on(sheet.header[i]) returns seen and seen == found
-    }
-
     limit = sensitivity_on(line) else continue
     if found is none { found = limit }
     if found != limit { fail BadHeader.contradiction(line.number, :sensitivity) }
