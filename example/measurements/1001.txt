@@ -1,4 +1,5 @@
 Serial: 1001
+Model: K1
 Rig: East
 16 -0.8 12
 125 0.0 2

@@ -1,4 +1,5 @@
 Serienummer: 1002
+Model: K1
 Målestand: Vest
 20;-2,1;11
 200;-1,4;1

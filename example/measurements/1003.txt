@@ -1,4 +1,5 @@
 Serial: 1003
+Model: K1
 Rig: East
 16, -1.3, 13
 125, -0.4, 2

@@ -1,4 +1,5 @@
 Serial: 1005
+Model: K2
 Rig: East
 16 -3.5 20
 1000 -2.0 0
