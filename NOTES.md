@@ -1,7 +1,10 @@
 # Notes
 
 ## Open questions about the spec
-None.
+- What should happen to a kept pair that breaks rule 1 or 2? The ticket says that it stays a pair, but
+  doesn't lift those rules. So the run stops with exit 2, and names the list, the line and the microphones,
+  if a kept pair no longer meets its limits, mixes two models, is one microphone twice, or shares a
+  microphone with another kept pair. Taking the row out puts its microphones on offer again.
 
 ## Rules that must always hold
 1. No microphone appears in two pairs, or is paired with itself, even if a note or a date follows its
@@ -13,10 +16,13 @@ None.
    header never changes a curve, or how far it reaches.
 4. A file marked as already corrected is never corrected again. Any other has its own rig's
    correction subtracted, once.
-5. A microphone that's hard to match never goes without a partner for the sake of an easier one.
+5. Among those on offer, which kept pairs aren't, a microphone that's hard to match never goes without
+   a partner for the sake of an easier one.
 6. A run never changes a file that's already there, and never leaves half of its results.
 7. One model's limits never change another model's curves or pairs.
 8. A run with `--tolerance` ignores Model lines, and its results say nothing of models.
+9. Adding microphones to a run never splits a kept pair. Rules 1 and 2 hold for kept pairs too.
+10. Keeping a pair changes no calibration file.
 
 ## Other rules
 - A microphone whose readings, or whose rig's correction, stop short of either end of its own grid is set
@@ -64,7 +70,16 @@ None.
 - Either may be repeated if it agrees: `1` and `1,0 dB` do. Sensitivity may use another decimal mark than
   the bands, and may have commas after it, but `,5` is refused.
 - Models are listed in text order, ignoring case, so K10 comes before K2.
-- Nothing is remembered between runs, so take sold microphones out of the next run's input.
+- Nothing is remembered between runs but what `--keep` gives, so take sold microphones out of the next
+  run's input.
+- A pair that's given to `--keep` more than once, either way around, is kept once, as it was first given.
+- A file that's set aside isn't usable, so a row counts as sold if both of its microphones' files are set
+  aside. A sold row is skipped even if it repeats a serial number.
+- A list's first two columns are named exactly `first` and `second`, with a comma between them. Its text
+  is read as a measurement's is, so UTF-16, or lines that end in CR alone, stop the run.
+- In a list, a line of just spaces is blank, even above the first line, but `,,,` is a row without two
+  serial numbers. So is a row with a note after a serial number, in the same cell. The `'` that keeps a
+  serial number from running as a formula is taken off again.
 - The closest match is the one with the largest margin, which is the least dB that a pair has to spare,
   and is listed at the lowest frequency where that's so. A model's sensitivity counts as at 1000 Hz, and
   phase only rules pairs out. Ties go to the microphone that's harder to match, and then to the serial
