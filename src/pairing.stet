@@ -8,7 +8,7 @@ import ./matching { Matching }
 // `match_count` is how many of the others it may be paired with. Fewer is harder to match.
 pub data Unit { microphone: Calibration, match_count: Int }
 
-pub data Pair { first: Unit, second: Unit, margin: Margin }
+pub data Pair { first: Calibration, second: Calibration, margin: Margin }
 
 // Both lists begin with the hardest to match.
 pub data Picks { pairs: List<Pair>, unpaired: List<Unit> }
@@ -29,9 +29,9 @@ pub fn pick_by_model(microphones: [Calibration], catalog: Catalog) -> List<Group
   // No pair mixes two models, or breaks its model's limits.
   claim every group in result {
     every pair in group.picks.pairs {
-      pair.first.microphone.model == group.criteria.model_name()
-        and pair.second.microphone.model == group.criteria.model_name()
-        and may_pair(pair.first.microphone, pair.second.microphone, group.criteria)
+      pair.first.model == group.criteria.model_name()
+        and pair.second.model == group.criteria.model_name()
+        and may_pair(pair.first, pair.second, group.criteria)
     }
   }
 
@@ -76,14 +76,10 @@ fn pick(microphones: [Calibration], criteria: Criteria) -> Picks {
   claim are_disjoint(result.pairs)
 
   // Every pair meets its limits, at every grid frequency.
-  claim every pair in result.pairs {
-    may_pair(pair.first.microphone, pair.second.microphone, criteria)
-  }
+  claim every pair in result.pairs { may_pair(pair.first, pair.second, criteria) }
 
   // The lists hold the microphones that were given, unchanged, and no others.
-  claim every pair in result.pairs {
-    microphones.has(pair.first.microphone) and microphones.has(pair.second.microphone)
-  }
+  claim every pair in result.pairs { microphones.has(pair.first) and microphones.has(pair.second) }
 
   claim every unit in result.unpaired { microphones.has(unit.microphone) }
 
@@ -112,7 +108,7 @@ fn pick(microphones: [Calibration], criteria: Criteria) -> Picks {
 }
 
 spec fn Unit.key(self) -> Str { @microphone.serial.key }
-spec fn Pair.has(self, key: Str) -> Bool { @first.key() == key or @second.key() == key }
+spec fn Pair.has(self, key: Str) -> Bool { @first.serial.key == key or @second.serial.key == key }
 
 spec fn Picks.has(self, key: Str) -> Bool { is_paired(key, @pairs) or is_listed(key, @unpaired) }
 
@@ -126,8 +122,8 @@ spec fn is_listed(key: Str, units: [Unit]) -> Bool {
 
 spec fn are_disjoint(pairs: [Pair]) -> Bool {
   every i, pair in pairs {
-    pair.first.key() != pair.second.key() and every j in 0..i {
-      not pairs[j].has(pair.first.key()) and not pairs[j].has(pair.second.key())
+    pair.first.serial.key != pair.second.serial.key and every j in 0..i {
+      not pairs[j].has(pair.first.serial.key) and not pairs[j].has(pair.second.serial.key)
     }
   }
 }
@@ -203,11 +199,13 @@ fn match_counts(microphones: [Calibration], criteria: Criteria) -> List<Int> {
 fn list_pairs(units: [Unit], chosen: Matching, criteria: Criteria) -> List<Pair> {
   require chosen.partners.size == units.size
   claim if are_distinct(units) { are_disjoint(result) }
+  claim every pair in result { may_pair(pair.first, pair.second, criteria) }
+
   claim every pair in result {
-    may_pair(pair.first.microphone, pair.second.microphone, criteria)
+    (any unit in units { unit.microphone == pair.first })
+      and any unit in units { unit.microphone == pair.second }
   }
 
-  claim every pair in result { units.has(pair.first) and units.has(pair.second) }
   claim if are_distinct(units) {
     every node, unit in units {
       is_paired(unit.key(), result) == (chosen.partners[node] is not none)
@@ -215,7 +213,7 @@ fn list_pairs(units: [Unit], chosen: Matching, criteria: Criteria) -> List<Pair>
   }
 
   var pairs = List<Pair>()
-  for node, first in units {
+  for node in 0..units.size {
     // A pair is listed when its first node is reached, so the others' microphones are still unused.
     invariant if are_distinct(units) {
       every later in node..units.size {
@@ -233,18 +231,15 @@ fn list_pairs(units: [Unit], chosen: Matching, criteria: Criteria) -> List<Pair>
 
     partner = chosen.partners[node] else continue
     if partner < node { continue }
-    second = units[partner]
+    first = units[node].microphone
+    second = units[partner].microphone
 
     // Nothing proves that the search keeps to the graph's edges.
-    if not is_match(first.microphone, second.microphone, criteria) {
+    if not is_match(first, second, criteria) {
       panic("the matching only pairs microphones that match")
     }
 
-    pairs.push(Pair {
-      first,
-      second,
-      margin: margin_of(first.microphone, second.microphone, criteria),
-    })
+    pairs.push(Pair { first, second, margin: margin_of(first, second, criteria) })
   }
 
   pairs

@@ -8,7 +8,7 @@ import ./sheet { Sheet }
 
 // Each microphone is given as its levels at 500 Hz, where 1 dB is allowed, and 1 kHz, where 0.5 is.
 // Its serial number is its position.
-fn picks_of(levels: [(Decibels, Decibels)]) -> Picks {
+fn batch_of(levels: [(Decibels, Decibels)]) -> Batch {
   points = grid.from_tolerance(Sheet("500 700 1\n700 1000 0.5"), 1)
   var collected = Batch(Catalog.of_tolerance(points))
   for index, (low, high) in levels {
@@ -16,15 +16,22 @@ fn picks_of(levels: [(Decibels, Decibels)]) -> Picks {
     collected.add_measurement("file", Sheet(text))
   }
 
-  pick(collected.microphones(), :tolerance(points))
+  collected
 }
 
-fn Unit.number(self) -> Int {
-  @microphone.serial.text.to_int() else panic("serials are numbers")
+fn picks_of(levels: [(Decibels, Decibels)]) -> Picks {
+  collected = batch_of(levels)
+  pick(collected.microphones(), collected.catalog.entries[0])
 }
+
+fn number_of(microphone: Calibration) -> Int {
+  microphone.serial.text.to_int() else panic("serials are numbers")
+}
+
+fn Unit.number(self) -> Int { number_of(@microphone) }
 
 fn Picks.numbers(self) -> List<(Int, Int)> {
-  @pairs.map(pair => (pair.first.number(), pair.second.number()))
+  @pairs.map(pair => (number_of(pair.first), number_of(pair.second)))
 }
 
 test "a difference may equal the tolerance at its own frequency, but not exceed it" {
@@ -67,21 +74,23 @@ test "no microphones, or one, make no pairs" {
 type Quarters = Int where 0 <= it <= 9
 type SmallBatch = List<(Quarters, Quarters)> where it.size <= 20
 
-fn picks_in_quarters(quarters: [(Quarters, Quarters)]) -> Picks {
-  picks_of(quarters.map(((low, high)) => (Decibels.units(250 * low), Decibels.units(250 * high))))
+fn in_decibels(quarters: [(Quarters, Quarters)]) -> List<(Decibels, Decibels)> {
+  quarters.map(((low, high)) => (Decibels.units(250 * low), Decibels.units(250 * high)))
 }
 
 test "each microphone is listed once, and none waits for the sake of an easier one" (
   quarters: SmallBatch,
 ) {
-  picks = picks_in_quarters(quarters)
-  paired = picks.pairs.flat_map(pair => [pair.first, pair.second])
-  expect (paired + picks.unpaired).map(unit => unit.number()).sorted()
+  picks = picks_of(in_decibels(quarters))
+  paired = picks.numbers().flat_map(((first, second)) => [first, second])
+  expect (paired + picks.unpaired.map(unit => unit.number())).sorted()
     == List.filled_by(quarters.size, index => Int(index))
 
-  for unit in paired + picks.unpaired {
-    expect unit.match_count
-      == quarters.count(other => are_close(quarters[unit.number()], other)) - 1
+  counts = quarters.map(levels => quarters.count(other => are_close(levels, other)) - 1)
+  collected = batch_of(in_decibels(quarters))
+  for unit in hardest_first(collected.microphones(), collected.catalog.entries[0])
+      + picks.unpaired {
+    expect unit.match_count == counts[unit.number()]
   }
 
   for single in picks.unpaired {
@@ -90,12 +99,10 @@ test "each microphone is listed once, and none waits for the sake of an easier o
       expect other.number() == single.number() or not are_close(levels, quarters[other.number()])
     }
 
-    for pair in picks.pairs {
-      first = quarters[pair.first.number()]
-      second = quarters[pair.second.number()]
-      expect are_close(first, second)
-      if are_close(levels, first) { expect pair.second.match_count <= single.match_count }
-      if are_close(levels, second) { expect pair.first.match_count <= single.match_count }
+    for (first, second) in picks.numbers() {
+      expect are_close(quarters[first], quarters[second])
+      if are_close(levels, quarters[first]) { expect counts[second] <= single.match_count }
+      if are_close(levels, quarters[second]) { expect counts[first] <= single.match_count }
     }
   }
 }
@@ -130,7 +137,7 @@ test "no other choice of pairs serves the hard ones better" {
     order = List
       .filled_by(count, index => Int(index))
       .sorted_by(index => quarters.count(other => are_close(quarters[index], other)))
-    pairs = picks_in_quarters(quarters).numbers()
+    pairs = picks_of(in_decibels(quarters)).numbers()
     expect order.map(index => pairs.any(((a, b)) => a == index or b == index))
       == best_served(order.map(index => quarters[index]), 0, List.filled(count, false))
   }
@@ -166,9 +173,10 @@ test "the closest match goes by dB, and phase only rules partners out" {
     ("A", 0.4, 0),
     ("A", 0, 21),
   ]
-  picks = groups_of(microphones, like_a)[0].picks
+  Group { criteria, picks } = groups_of(microphones, like_a)[0]
   expect picks.numbers() == [(0, 2), (1, 3)]
-  expect picks.pairs.all(pair => pair.first.match_count == 3)
+  paired = picks.pairs.flat_map(pair => [pair.first, pair.second])
+  expect match_counts(paired + [picks.unpaired[0].microphone], criteria) == [3, 3, 3, 3, 0]
   expect picks.unpaired.map(unit => (unit.number(), unit.match_count)) == [(4, 0)]
 }
 

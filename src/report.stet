@@ -58,8 +58,8 @@ fn pairs_table(groups: [Group]) -> Text {
   var writer = table_with(columns)
   for group in groups {
     for pair in group.picks.pairs {
-      first = pair.first.microphone
-      second = pair.second.microphone
+      first = pair.first
+      second = pair.second
       writer.write_cell(first.serial.text)
       writer.write_cell(second.serial.text)
       writer.write_cell("{pair.margin.spare}")
