@@ -18,8 +18,23 @@ fn Name.first_word(self, sheet: Sheet) -> Name {
   // A file whose lines end in CR alone is read as one line, and is refused as unprintable.
   if sheet.header.size + sheet.body.size == 1 and @text.has('\r') { return self }
 
-  words = unicode.split_where(@text, ends_word).map(word => word.trim_chars(padding))
+  first_word_of(@text)
+}
+
+fn first_word_of(text: Str) -> Name {
+  words = unicode.split_where(text, ends_word).map(word => word.trim_chars(padding))
   Name(words.first_where(word => not word.is_empty()) else "")
+}
+
+fn Name.is_printable(self) -> Bool {
+  not @text.chars.any(c => c == '\t' or c.is_unsafe_to_print())
+}
+
+// Reads a serial number that stands by itself, by the same rules as on a Serial line.
+pub fn parse_serial(text: Str) -> Name? {
+  serial = Name(text.trim_chars(name_padding))
+  is_one_word = not serial.key.is_empty() and first_word_of(serial.text).key == serial.key
+  if is_one_word and serial.is_printable() { serial } else { none }
 }
 
 fn ends_word(c: Char) -> Bool {
@@ -102,10 +117,7 @@ pub fn optional_name(sheet: Sheet, field: Field) -> Name? {
       fail BadHeader.not_one_word(line.number)
     }
 
-    if name.text.chars.any(c => c == '\t' or c.is_unsafe_to_print()) {
-      fail BadHeader.unprintable(line.number)
-    }
-
+    if not name.is_printable() { fail BadHeader.unprintable(line.number) }
     if found is none { found = name }
     if found?.key != name.key { fail BadHeader.contradiction(line.number, field) }
   }

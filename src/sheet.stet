@@ -99,7 +99,7 @@ pub fn Sheet.has_only_commas(self) -> Bool {
 
 // Returns what a person would see of a line. Older rigs write Danish letters in Latin-1, and a line
 // that's added later needn't have the same encoding as the rest.
-fn decode(line: [u8]) -> Text {
+pub fn decode(line: [u8]) -> Text {
   bytes = line.strip_prefix("\u{feff}") else line
   text = if bytes.utf8() is some(valid) { Text(valid) } else { Text.from_latin1(bytes) }
   if bytes.is_ascii() { return text }
