@@ -35,7 +35,7 @@ Options is cli.Cli {
 // of its microphones, by its own catalog.
 claim before save_results(_, files) {
   last read_batch returned collected
-    and last pairing.pick_by_model(microphones, used) returned groups
+    and last pairing.pick_by_model(microphones, used, _) returned groups
     and microphones == collected.microphones()
     and used == collected.catalog
     and files == report.files(collected, microphones, groups)
@@ -199,7 +199,7 @@ fn main() -> u8 {
   }
 
   microphones = collected.microphones()
-  groups = pairing.pick_by_model(microphones, collected.catalog)
+  groups = pairing.pick_by_model(microphones, collected.catalog, kept: [])
   save_results(options.out.path(), report.files(collected, microphones, groups)) catch e {
     out = options.out.text()
     if e.code == "exists" {

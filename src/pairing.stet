@@ -10,20 +10,23 @@ pub data Unit { microphone: Calibration, match_count: Int }
 
 pub data Pair { first: Calibration, second: Calibration, margin: Margin }
 
-// Both lists begin with the hardest to match.
+// Any kept pairs come first. Otherwise both lists begin with the hardest to match.
 pub data Picks { pairs: List<Pair>, unpaired: List<Unit> }
 
 // The picks among one model's microphones, or among all of them under a tolerance.
 pub data Group { criteria: Criteria, picks: Picks }
 
-pub fn pick_by_model(microphones: [Calibration], catalog: Catalog) -> List<Group> {
+pub fn pick_by_model(microphones: [Calibration], catalog: Catalog, kept: [Pair]) -> List<Group> {
   proved require calibration.have_distinct_serials(microphones)
 
-  // Each model's picks depend on nothing but its own microphones and its own limits.
+  // Each model's kept pairs come first, as they were given. The rest of its picks depend on nothing
+  // but its own limits, and those of its own microphones that aren't kept.
   claim result.size == catalog.entries.size
   claim every i, criteria in catalog.entries {
+    spec fresh = pick(on_offer(criteria, microphones, kept), criteria)
     result[i].criteria == criteria
-      and result[i].picks == pick(judged_by(criteria, microphones), criteria)
+      and result[i].picks.pairs == kept_under(criteria, kept) + fresh.pairs
+      and result[i].picks.unpaired == fresh.unpaired
   }
 
   // No pair mixes two models, or breaks its model's limits.
@@ -50,13 +53,20 @@ pub fn pick_by_model(microphones: [Calibration], catalog: Catalog) -> List<Group
 
   var groups = List<Group>()
   for criteria in catalog.entries {
-    groups.push(Group { criteria, picks: pick(judged_by(criteria, microphones), criteria) })
+    var picks = pick(on_offer(criteria, microphones, kept), criteria)
+    picks.pairs = kept_under(criteria, kept) + picks.pairs
+    groups.push(Group { criteria, picks })
   }
 
   groups
 }
 
-fn judged_by(criteria: Criteria, microphones: [Calibration]) -> List<Calibration> {
+fn kept_under(criteria: Criteria, kept: [Pair]) -> List<Pair> {
+  name = criteria.model_name()
+  kept.filter(pair => pair.first.model == name)
+}
+
+fn on_offer(criteria: Criteria, microphones: [Calibration], kept: [Pair]) -> List<Calibration> {
   claim every microphone in result {
     microphones.has(microphone) and microphone.model == criteria.model_name()
   }
@@ -66,7 +76,10 @@ fn judged_by(criteria: Criteria, microphones: [Calibration]) -> List<Calibration
   }
 
   name = criteria.model_name()
-  microphones.filter(microphone => microphone.model == name)
+  boxed = Set.of(kept.flat_map(pair => [pair.first.serial.key, pair.second.serial.key]))
+  microphones.filter(
+    microphone => microphone.model == name and not boxed.has(microphone.serial.key)
+  )
 }
 
 fn pick(microphones: [Calibration], criteria: Criteria) -> Picks {

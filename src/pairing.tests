@@ -1,9 +1,11 @@
 import random
 import ./batch { Batch }
+import ./boxed
 import ./catalog { Catalog }
 import ./curve { Decibels }
 import ./grid
 import ./model { Model }
+import ./pairs_list
 import ./sheet { Sheet }
 
 // Each microphone is given as its levels at 500 Hz, where 1 dB is allowed, and 1 kHz, where 0.5 is.
@@ -144,7 +146,11 @@ test "no other choice of pairs serves the hard ones better" {
 }
 
 // Each microphone is given as its model, A or B, and a level and a phase that it has throughout.
-fn groups_of(microphones: [(Str, Decibels, Int)], limits_of_b: Str) -> List<Group> {
+fn groups_of(
+  microphones: [(Str, Decibels, Int)],
+  limits_of_b: Str,
+  keep: [(Int, Int)] = [],
+) -> List<Group> {
   var catalog = Catalog()
   catalog.add(Model.read(Sheet("Model: B\n{limits_of_b}"), 1))
   catalog.add(Model.read(Sheet("Model: A\nSensitivity: 1\n500 2000 2 10"), 1))
@@ -154,7 +160,10 @@ fn groups_of(microphones: [(Str, Decibels, Int)], limits_of_b: Str) -> List<Grou
     collected.add_measurement("file", Sheet("Serial: {index}\nModel: {model}\nCorrected\n{rows}"))
   }
 
-  pick_by_model(collected.microphones(), catalog)
+  lines = keep.map(((first, second)) => "{first},{second}\n")
+  listed = pairs_list.read("list", "first,second\n{lines.join("")}")
+  stock = collected.microphones()
+  pick_by_model(stock, catalog, boxed.kept_pairs(listed, stock, catalog))
 }
 
 const like_a = "Sensitivity: 1\n500 2000 2 10"
@@ -194,4 +203,44 @@ test "one model's limits and microphones never change another's curves or pairs"
   without_b = microphones.map(each => (if each.0 == "A" { "A" } else { "C" }, each.1, each.2))
   limits = "Sensitivity: {sensitivity}\n{each("250 1000", "700 4000", "20 20000")} 0 {phase_limit}"
   expect groups_of(microphones, limits)[0] == groups_of(without_b, like_a)[0]
+}
+
+test "kept microphones aren't on offer, even to those that have no other partner" {
+  microphones: List<(Str, Decibels, Int)> = [
+    ("A", 0, 0),
+    ("A", 0.8, 0),
+    ("A", 1.6, 0),
+    ("A", 2.4, 0),
+  ]
+  expect groups_of(microphones, like_a)[0].picks.numbers() == [(0, 1), (3, 2)]
+
+  picks = groups_of(microphones, like_a, keep: [(2, 1)])[0].picks
+  expect picks.numbers() == [(2, 1)]
+  expect picks.unpaired.map(unit => (unit.number(), unit.match_count)) == [(0, 0), (3, 0)]
+}
+
+test "kept pairs come first within their model, and the rest go as if they weren't in the run" (
+  mixed: MixedBatch,
+  wishes: List<(Quarters, Quarters)>,
+) {
+  microphones = mixed.map(((is_a, level, phase)) => {
+    (if is_a { "A" } else { "B" }, Decibels.units(125 * level), Int(phase))
+  })
+
+  // A microphone of model C is set aside, and the others keep their serial numbers.
+  var keep = List<(Int, Int)>(), rest = copy microphones
+  for (a, b) in wishes {
+    if a == b or max(a, b) >= rest.size or rest[a].0 == "C" or rest[a].0 != rest[b].0 { continue }
+    if (rest[a].1 - rest[b].1).abs() > 1 { continue }
+    keep.push((a, b))
+    rest[a].0 = "C"
+    rest[b].0 = "C"
+  }
+
+  groups = groups_of(microphones, like_a, keep)
+  for index, without in groups_of(rest, like_a) {
+    own = keep.filter(((first, _)) => microphones[first].0 == ["A", "B"][index])
+    expect groups[index].picks.numbers() == own + without.picks.numbers()
+    expect groups[index].picks.unpaired == without.picks.unpaired
+  }
 }

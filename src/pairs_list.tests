@@ -79,7 +79,7 @@ fn expect_read_back(serial: Str) {
   }
 
   microphones = collected.microphones()
-  groups = pairing.pick_by_model(microphones, collected.catalog)
+  groups = pairing.pick_by_model(microphones, collected.catalog, kept: [])
   written = report.files(collected, microphones, groups)[microphones.size]
   expect read(written.name, written.contents).map(row => (row.first, row.second))
     == groups[0].picks.pairs.map(pair => (pair.first.serial, pair.second.serial))

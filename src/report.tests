@@ -16,7 +16,7 @@ fn report_on(models: [Str], microphones: [(Str, Str, Str)]) -> (Text, Text, Text
     collected.add_measurement("file", Sheet(text))
   }
 
-  groups = pairing.pick_by_model(collected.microphones(), catalog)
+  groups = pairing.pick_by_model(collected.microphones(), catalog, kept: [])
   (summary(collected, groups), pairs_table(groups), unpaired_table(groups))
 }
 
