@@ -4,10 +4,12 @@ import file_trees
 import io
 import system
 import ./batch { Batch }
+import ./boxed
 import ./catalog { Catalog }
 import ./grid
 import ./model { Model }
 import ./pairing
+import ./pairs_list
 import ./report { OutputFile }
 import ./sheet { Sheet }
 
@@ -16,6 +18,7 @@ data Options {
   tolerance: cli.File?,  // the bands, as lines of: from Hz, to Hz, allowed difference in dB
   models: List<cli.File>,  // a model's limits, or a folder of them, in place of --tolerance
   corrections: List<cli.File>,  // a rig's correction, or a folder of them
+  keep: List<cli.File>,  // an earlier run's pairs.csv, whose pairs stay together
   out: cli.File,  // a new folder for the results
   points_per_octave: grid.PointsPerOctave = 12,  // how fine the common grid is
   measurements: Measurements,  // a microphone's file, or a folder of them
@@ -27,6 +30,7 @@ Options is cli.Cli {
   tolerance as "-t --tolerance FILE"
   models as "--models PATH"
   corrections as "-c --corrections PATH"
+  keep as "--keep FILE"
   out as "-o --out FOLDER"
   measurements as "MEASUREMENTS"
 }
@@ -163,6 +167,18 @@ fn read_batch(options: Options) -> Batch {
   collected
 }
 
+fn read_lists(named: [cli.File]) -> List<pairs_list.Row> {
+  var rows = List<pairs_list.Row>()
+  for file in named {
+    contents = io.read(file.path())
+    rows += (pairs_list.read(file.text(), contents) catch e {
+      fail BadInput { message: "{file.text()}: {e}" }
+    })
+  }
+
+  rows
+}
+
 // The folder appears whole or not at all, and is never mixed with an earlier run's results.
 fn save_results(folder: Path, files: [OutputFile]) {
   claim never uses files except [
@@ -191,7 +207,7 @@ fn complain(exit_code: u8, message: Str) -> u8 {
 
 fn main() -> u8 {
   options = cli.read<Options>("micpair") catch e { return cli.report(e) }
-  collected = read_batch(options) catch e {
+  (listed, collected) = (read_lists(options.keep), read_batch(options)) catch e {
     return match e {
       BadInput(bad) => complain(2, bad.message)
       io.Error(failure) => complain(2, failure.unquoted())
@@ -199,7 +215,11 @@ fn main() -> u8 {
   }
 
   microphones = collected.microphones()
-  groups = pairing.pick_by_model(microphones, collected.catalog, kept: [])
+  kept = boxed.kept_pairs(listed, microphones, collected.catalog) catch e {
+    return complain(2, "{e}")
+  }
+
+  groups = pairing.pick_by_model(microphones, collected.catalog, kept)
   save_results(options.out.path(), report.files(collected, microphones, groups)) catch e {
     out = options.out.text()
     if e.code == "exists" {

@@ -564,3 +564,141 @@ test "phase is compared once it's corrected, and again alike from the calibratio
     }
   })
 }
+
+// Writes microphones that are flat at these levels into stock/, with a tolerance of 1 dB.
+fn write_stock(microphones: [(Str, Str)], header: Str = "") {
+  write_file("t", "500 2000 1\n")
+  write_file("c", "Rig: E\n100 1\n9000 1\n")
+  for (serial, level) in microphones {
+    rows = "500 {level} 0\n1000 {level} 0\n2000 {level} 0\n"
+    write_file("stock/{serial.lower_ascii()}", "Serial: {serial}\n{header}Rig: E\n{rows}")
+  }
+}
+
+// Each of these only matches its neighbors.
+const chain = [("101", "5"), ("102", "5.8"), ("103", "6.6"), ("104", "7.4")]
+const heading = "first,second,margin_db,margin_at_hz\n"
+
+test "new microphones don't split a boxed pair, or change a calibration file" with scenarios {
+  with_workshop(() => {
+    write_stock(chain[1..3])
+    expect run_command("-t t -c c -o monday stock")
+      == CommandResult { stdout: "1 pair, 0 microphones unpaired, 0 files set aside\n" }
+
+    write_stock(chain)
+    write_stock([("105", "20"), ("106", "20.5")])
+    friday = CommandResult { stdout: "2 pairs, 2 microphones unpaired, 0 files set aside\n" }
+    expect run_command("-t t -c c -o friday --keep monday/pairs.csv stock") == friday
+    expect read_file("friday/pairs.csv") == "{heading}102,103,0.200,500\n105,106,0.500,500\n"
+    expect read_file("friday/unpaired.csv") == "serial,possible_partners\n101,0\n104,0\n"
+
+    // Friday's list has Monday's pair too.
+    both = "--keep monday/pairs.csv --keep friday/pairs.csv"
+    expect run_command("-t t -c c -o again {both} stock") == friday
+    expect read_file("again/pairs.csv") == try read_file("friday/pairs.csv")
+
+    expect run_command("-t t -c c -o anew stock")
+      == CommandResult { stdout: "3 pairs, 0 microphones unpaired, 0 files set aside\n" }
+    for serial in 101..=106 {
+      name = "calibration/{serial}.txt"
+      expect read_file("friday/{name}") == try read_file("anew/{name}")
+    }
+  })
+}
+
+test "lists of either kind keep pairs under their own models" with scenarios {
+  with_workshop(() => {
+    write_models([model_file("K1"), model_file("K2", sensitivity: "2")], [])
+    write_stock([("A1", "5"), ("A2", "5.8"), ("A3", "6.6"), ("A4", "7.4")], "Model: K1\n")
+    write_stock(
+      [("B1", "5"), ("B2", "6.5"), ("B3", "8"), ("B4", "9.5"), ("B5", "20"), ("B6", "21")],
+      "Model: K2\n",
+    )
+    long_heading = "first,second,margin_db,margin_at_hz,model,sensitivity_db,phase_deg\n"
+    write_file("one.csv", "{long_heading}B2,B3,0.500,500,K2,1.500,0.000\n")
+    write_file("two.csv", "first,second,margin_db,margin_at_hz\r\n\r\na3,a2,0.200,500\r\n")
+    expect run_command("--models models -c c -o out --keep one.csv --keep two.csv stock")
+      == CommandResult {
+        stdout: """
+          K1: 1 pair, 2 microphones unpaired
+          K2: 2 pairs, 2 microphones unpaired
+          3 pairs, 4 microphones unpaired, 0 files set aside
+
+          """,
+      }
+
+    expect read_file("out/pairs.csv") == long_heading + """
+      A3,A2,0.200,1000,K1,0.800,0.000
+      B2,B3,0.500,500,K2,1.500,0.000
+      B5,B6,0.500,500,K2,1.000,0.000
+
+      """
+  })
+}
+
+test "pairs come in the order of the lists, and then of their rows" with scenarios {
+  with_workshop(() => {
+    write_stock(chain)
+    write_stock([("105", "20"), ("106", "20.5")])
+    write_file("z.csv", "{heading}106,105\n101,102\n")
+    write_file("a.csv", "{heading}103,104\n")
+    expect run_command("-t t -c c -o out --keep z.csv --keep a.csv stock").exit_code == 0
+    expect read_file("out/pairs.csv")
+      == "{heading}106,105,0.500,500\n101,102,0.200,500\n103,104,0.200,500\n"
+  })
+}
+
+test "a sold pair, or a list with no rows, changes nothing" with scenarios {
+  with_workshop(() => {
+    write_stock(chain)
+    write_file("sold.csv", "{heading}90,91,0.400,500\n")
+    write_file("none.csv", heading)
+    expect run_command("-t t -c c -o out --keep sold.csv --keep none.csv stock")
+      == CommandResult { stdout: "2 pairs, 0 microphones unpaired, 0 files set aside\n" }
+    expect read_file("out/pairs.csv") == "{heading}101,102,0.200,500\n104,103,0.200,500\n"
+  })
+}
+
+test "a pair whose files are both set aside counts as sold" with scenarios {
+  with_workshop(() => {
+    write_file("boxed.csv", "{heading}A1,B2\n")
+    run = run_command("{setup} -o out --keep boxed.csv in in")
+    expect run.exit_code == 1
+    expect run.stdout == "0 pairs, 0 microphones unpaired, 4 files set aside\n"
+  })
+}
+
+test "a pair that can't be kept stops the run before it writes" with scenarios {
+  with_workshop(() => {
+    (first, second, reason) = each(
+      ("102", "4711", "there is no usable file for 4711"),
+      ("4712", "101", "there is no usable file for 4712"),
+      ("101", "101", "they're the same microphone"),
+      ("102", "103", "103 is already kept with 104"),
+      ("101", "105", "they don't match within this run's limits"),
+    )
+    write_stock(chain)
+    write_stock([("105", "6.001")])
+    write_file("stock/short", "Serial: 4712\nRig: E\n500 5 0\n1000 5 0\n1500 5 0\n")
+    write_file("good.csv", "{heading}103,104,0.200,500\n")
+    write_file("boxed.csv", "{heading}{first},{second},0.400,500\n")
+    expect run_command("-t t -c c -o out --keep good.csv --keep boxed.csv stock")
+      == failure(2, "boxed.csv: line 2: can't keep {first} and {second} as a pair: {reason}")
+    expect read_file("out/pairs.csv") is none
+  })
+}
+
+test "a list that can't be used stops the run before it writes" with scenarios {
+  with_workshop(() => {
+    (list, reason) = each(
+      ("unpaired.csv", "this isn't a list of pairs, whose first line begins first,second"),
+      ("boxed.csv", "line 2: expected two serial numbers"),
+      ("lost.csv", "no such file or folder"),
+    )
+    write_stock(chain)
+    write_file("unpaired.csv", "serial,possible_partners\n101,0\n")
+    write_file("boxed.csv", "{heading}102\n")
+    expect run_command("-t t -c c -o out --keep {list} stock") == failure(2, "{list}: {reason}")
+    expect read_file("out/pairs.csv") is none
+  })
+}
