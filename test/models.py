@@ -1,10 +1,12 @@
 #!/usr/bin/env python3
 """Gives the built program, $PROGRAM, a large batch of three models, and works the lists out again
-from the calibration files that it writes. It starts in an empty folder."""
+from the calibration files that it writes. Then it keeps the pairs of a smaller run. It starts in an
+empty folder."""
 import csv
 import math
 import os
 import random
+import shutil
 import subprocess
 from decimal import Decimal
 from pathlib import Path
@@ -71,8 +73,8 @@ def compare(a, b, sensitivity, limits):
     return [*margin, difference, largest_angle]
 
 
-def run(out, measurements):
-    command = [os.environ["PROGRAM"], "--models", "models", "-c", "rig.txt", "-o", out, measurements]
+def run(out, *arguments):
+    command = [os.environ["PROGRAM"], "--models", "models", "-c", "rig.txt", "-o", out, *arguments]
     return subprocess.run(command, check=True, stdout=subprocess.PIPE, text=True).stdout
 
 
@@ -127,3 +129,21 @@ for (name, (sensitivity, bands)), line in zip(MODELS.items(), printed.splitlines
 assert run("again", "out/calibration") == printed
 for path in Path("out").rglob("*.*"):
     assert path.read_bytes() == Path("again", *path.parts[1:]).read_bytes(), path
+
+# Some of an earlier run's pairs were boxed, and more microphones have come since.
+shutil.copytree("in", "stock", ignore=shutil.ignore_patterns("*7.txt"))
+run("earlier", "stock")
+boxed = rng.sample(rows_of("earlier/pairs.csv"), 200)
+assert any(row not in all_pairs for row in boxed)
+Path("boxed.csv").write_text("first,second\n" + "".join(",".join(row) + "\n" for row in boxed))
+printed = run("kept", "--keep", "boxed.csv", "in")
+
+# The others go as they would in a run without the boxed ones.
+shutil.copytree("in", "loose", ignore=lambda *_: {f"{s}.txt" for row in boxed for s in row[:2]})
+run("rest", "loose")
+pairs, unpaired = boxed + rows_of("rest/pairs.csv"), rows_of("rest/unpaired.csv")
+assert rows_of("kept/pairs.csv") == sorted(pairs, key=lambda row: row[4].lower())
+assert rows_of("kept/unpaired.csv") == unpaired
+assert printed.endswith(f"\n{len(pairs)} pairs, {len(unpaired)} microphones unpaired, 0 files set aside\n")
+for path in Path("out/calibration").iterdir():
+    assert path.read_bytes() == Path("kept/calibration", path.name).read_bytes(), path
