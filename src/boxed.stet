@@ -1,9 +1,9 @@
 // Finds the pairs that earlier lists have, and that are still in stock.
 import ./calibration { Calibration }
 import ./catalog { Catalog }
-import ./comparison { is_match, margin_of }
+import ./comparison { is_match, margin_of, may_pair }
 import ./header { Name }
-import ./pairing { Pair }
+import ./pairing { Pair, are_disjoint, are_sound, is_paired }
 import ./pairs_list { Row }
 
 pub type Fault =
@@ -33,36 +33,142 @@ pub Unkeepable is Shown {
 
 // A boxed pair that can't be sold as a pair fails the run, since leaving it out would split it.
 pub fn kept_pairs(rows: [Row], microphones: [Calibration], catalog: Catalog) -> List<Pair> {
-  by_serial = Map.of(microphones, microphone => (microphone.serial.key, microphone))
-  var kept = List<Pair>(), partners = Map<Text, Name>()
-  for row in rows {
-    if not by_serial.has(row.first.key) and not by_serial.has(row.second.key) { continue }
-    first = by_serial.get(row.first.key)
-      else fail Unkeepable { row, fault: :half_missing(row.first) }
-    second = by_serial.get(row.second.key)
-      else fail Unkeepable { row, fault: :half_missing(row.second) }
+  proved require calibration.have_distinct_serials(microphones)
 
-    // A later run's list repeats the pairs that it kept.
-    if partners.get(row.first.key)?.key == row.second.key { continue }
-    for serial in [row.first, row.second] {
-      if partners.get(serial.key) is some(partner) {
-        fail Unkeepable { row, fault: :second_partner(serial, partner) }
-      }
+  // A row is only skipped if neither of its microphones is in the run. Otherwise they stay a pair.
+  claim if succeeds {
+    every row in rows {
+      is_sold(row, microphones) or any pair in result { joins(pair, row.first, row.second) }
     }
-
-    kept.push(pair_of(first, second, catalog) catch fault { fail Unkeepable { row, fault } })
-    partners[row.first.key] = row.second
-    partners[row.second.key] = row.first
   }
 
-  kept
+  // Each pair is a row's, with first and second as given.
+  claim if succeeds {
+    every pair in result {
+      any row in rows { is_as_given(pair, row) }
+    }
+  }
+
+  // Keeping never sells a microphone twice, or two that don't match.
+  claim if succeeds {
+    are_disjoint(result) and are_sound(result, microphones, catalog)
+  }
+
+  // Rows are never refused if each is sold or a good pair, and none gives a second partner.
+  claim if every row in rows {
+    is_sold(row, microphones) or is_good(row, rows, microphones, catalog)
+  } {
+    succeeds
+  }
+
+  stock = Map.of(microphones, microphone => (microphone.serial.key, microphone))
+  var boxes = Boxes {}
+  for at, row in rows {
+    invariant are_sound(boxes.pairs, microphones, catalog)
+    invariant every pair in boxes.pairs {
+      any source in rows { is_as_given(pair, source) }
+    }
+
+    invariant every i in 0..at {
+      is_sold(rows[i], microphones)
+        or any pair in boxes.pairs { joins(pair, rows[i].first, rows[i].second) }
+    }
+
+    if not stock.has(row.first.key) and not stock.has(row.second.key) { continue }
+    boxes.add(pair_of(row, stock, catalog)) catch fault { fail Unkeepable { row, fault } }
+  }
+
+  boxes.pairs
 }
 
-fn pair_of(first: Calibration, second: Calibration, catalog: Catalog) -> Pair {
+fn pair_of(row: Row, stock: Map<Text, Calibration>, catalog: Catalog) -> Pair {
+  claim succeeds
+    == (stock.get(row.first.key) is some(first)
+      and stock.get(row.second.key) is some(second)
+      and could_be_picked(first, second, catalog))
+
+  claim if succeeds {
+    stock.get(row.first.key) == result.first and stock.get(row.second.key) == result.second
+  }
+
+  first = stock.get(row.first.key) else fail Fault.half_missing(row.first)
+  second = stock.get(row.second.key) else fail Fault.half_missing(row.second)
   if first.serial.key == second.serial.key { fail Fault.with_itself }
   if first.model != second.model { fail Fault.two_models }
   criteria = catalog.entries.first_where(entry => entry.model_name() == first.model)
     else panic("every microphone's model is in the catalog")
   if not is_match(first, second, criteria) { fail Fault.out_of_limits }
   Pair { first, second, margin: margin_of(first, second, criteria) }
+}
+
+// `partners` goes by serial key.
+type Boxes { pairs: List<Pair> = [], partners: Map<Text, Name> = Map() }
+  claim are_disjoint(@pairs)
+  claim every pair in @pairs {
+    @partners.get(pair.first.serial.key) == pair.second.serial
+      and @partners.get(pair.second.serial.key) == pair.first.serial
+  }
+
+  claim every key, _ in @partners { is_paired(key, @pairs) }
+
+fn Boxes.add(edit self, pair: Pair) {
+  proved require pair.first.serial.key != pair.second.serial.key
+
+  // A new pair goes last, one that's already there stays as it is, and any other is refused.
+  spec is_repeated = any earlier in old @pairs {
+    joins(earlier, pair.first.serial, pair.second.serial)
+  }
+
+  spec is_new = not is_paired(pair.first.serial.key, old @pairs)
+    and not is_paired(pair.second.serial.key, old @pairs)
+  claim succeeds == (is_new or is_repeated)
+  claim @pairs == if is_new { old @pairs + [pair] } else { old @pairs }
+
+  (first, second) = (pair.first.serial, pair.second.serial)
+
+  // A later run's list repeats the pairs that it kept.
+  if @partners.get(first.key)?.key == second.key { return }
+  if @partners.get(first.key) is some(other) { fail Fault.second_partner(first, other) }
+  if @partners.get(second.key) is some(other) { fail Fault.second_partner(second, other) }
+  @partners[first.key] = second
+  @partners[second.key] = first
+  @pairs.push(pair)
+}
+
+spec fn is_sold(row: Row, microphones: [Calibration]) -> Bool {
+  every microphone in microphones {
+    microphone.serial.key != row.first.key and microphone.serial.key != row.second.key
+  }
+}
+
+spec fn is_good(row: Row, rows: [Row], microphones: [Calibration], catalog: Catalog) -> Bool {
+  (every other in rows { not clash(row, other) }) and any first in microphones {
+    first.serial.key == row.first.key and any second in microphones {
+      second.serial.key == row.second.key and could_be_picked(first, second, catalog)
+    }
+  }
+}
+
+// Whether two rows share a microphone without being the same pair.
+spec fn clash(a: Row, b: Row) -> Bool {
+  (a.first.key == b.first.key) != (a.second.key == b.second.key)
+    or (a.first.key == b.second.key) != (a.second.key == b.first.key)
+}
+
+spec fn could_be_picked(first: Calibration, second: Calibration, catalog: Catalog) -> Bool {
+  first.serial.key != second.serial.key
+    and first.model == second.model
+    and every criteria in catalog.entries {
+      if criteria.model_name() == first.model { may_pair(first, second, criteria) }
+    }
+}
+
+spec fn is_as_given(pair: Pair, row: Row) -> Bool {
+  pair.first.serial.key == row.first.key and pair.second.serial.key == row.second.key
+}
+
+// Whether the pair is these two microphones, either way around.
+spec fn joins(pair: Pair, a: Name, b: Name) -> Bool {
+  (pair.first.serial.key == a.key and pair.second.serial.key == b.key)
+    or (pair.first.serial.key == b.key and pair.second.serial.key == a.key)
 }

@@ -36,10 +36,15 @@ Options is cli.Cli {
 }
 
 // What's saved is the report on the batch that was read, and on the pairs that were picked from all
-// of its microphones, by its own catalog.
+// of its microphones, by its own catalog, after keeping those in the lists that were read.
 claim before save_results(_, files) {
   last read_batch returned collected
-    and last pairing.pick_by_model(microphones, used, _) returned groups
+    and last read_lists returned listed
+    and last boxed.kept_pairs(rows, stock, _) returned found
+    and last pairing.pick_by_model(microphones, used, kept) returned groups
+    and rows == listed
+    and stock == microphones
+    and kept == found
     and microphones == collected.microphones()
     and used == collected.catalog
     and files == report.files(collected, microphones, groups)
@@ -168,6 +173,12 @@ fn read_batch(options: Options) -> Batch {
 }
 
 fn read_lists(named: [cli.File]) -> List<pairs_list.Row> {
+  // Rows come from what was read from the files, and no file is left out.
+  claim if succeeds { pairs_list.read.calls.size == named.size }
+  claim before pairs_list.read(_, text) {
+    last io.read(_, _) returned contents and text == contents
+  }
+
   var rows = List<pairs_list.Row>()
   for file in named {
     contents = io.read(file.path())

@@ -18,6 +18,8 @@ pub data Group { criteria: Criteria, picks: Picks }
 
 pub fn pick_by_model(microphones: [Calibration], catalog: Catalog, kept: [Pair]) -> List<Group> {
   proved require calibration.have_distinct_serials(microphones)
+  proved require are_disjoint(kept)
+  proved require are_sound(kept, microphones, catalog)
 
   // Each model's kept pairs come first, as they were given. The rest of its picks depend on nothing
   // but its own limits, and those of its own microphones that aren't kept.
@@ -28,6 +30,16 @@ pub fn pick_by_model(microphones: [Calibration], catalog: Catalog, kept: [Pair])
       and result[i].picks.pairs == kept_under(criteria, kept) + fresh.pairs
       and result[i].picks.unpaired == fresh.unpaired
   }
+
+  // No kept pair is split, whatever other microphones there are.
+  claim every group in result {
+    every pair in kept {
+      if pair.first.model == group.criteria.model_name() { group.picks.pairs.has(pair) }
+    }
+  }
+
+  // Kept or not, no microphone is in two pairs, or both paired and listed as unpaired.
+  claim every group in result { group.picks.lists_once(microphones) }
 
   // No pair mixes two models, or breaks its model's limits.
   claim every group in result {
@@ -53,15 +65,34 @@ pub fn pick_by_model(microphones: [Calibration], catalog: Catalog, kept: [Pair])
 
   var groups = List<Group>()
   for criteria in catalog.entries {
-    var picks = pick(on_offer(criteria, microphones, kept), criteria)
-    picks.pairs = kept_under(criteria, kept) + picks.pairs
-    groups.push(Group { criteria, picks })
+    groups.push(Group { criteria, picks: pick_around(kept, microphones, criteria) })
   }
 
   groups
 }
 
+fn pick_around(kept: [Pair], microphones: [Calibration], criteria: Criteria) -> Picks {
+  proved require calibration.have_distinct_serials(microphones)
+  proved require are_disjoint(kept)
+  proved require every pair in kept { pair.is_sound(microphones, criteria) }
+
+  claim result.lists_once(microphones)
+  claim every pair in result.pairs {
+    pair.first.model == criteria.model_name() and pair.is_sound(microphones, criteria)
+  }
+
+  claim every microphone in microphones {
+    result.has(microphone.serial.key) == (microphone.model == criteria.model_name())
+  }
+
+  boxed = kept_under(criteria, kept)
+  fresh = pick(on_offer(criteria, microphones, kept), criteria)
+  Picks { pairs: boxed + fresh.pairs, unpaired: fresh.unpaired }
+}
+
 fn kept_under(criteria: Criteria, kept: [Pair]) -> List<Pair> {
+  claim if are_disjoint(kept) { are_disjoint(result) }
+
   name = criteria.model_name()
   kept.filter(pair => pair.first.model == name)
 }
@@ -69,6 +100,12 @@ fn kept_under(criteria: Criteria, kept: [Pair]) -> List<Pair> {
 fn on_offer(criteria: Criteria, microphones: [Calibration], kept: [Pair]) -> List<Calibration> {
   claim every microphone in result {
     microphones.has(microphone) and microphone.model == criteria.model_name()
+  }
+
+  // Just the model's microphones that aren't kept are on offer.
+  claim every microphone in microphones {
+    result.has(microphone)
+      == (microphone.model == criteria.model_name() and not is_paired(microphone.serial.key, kept))
   }
 
   claim if calibration.have_distinct_serials(microphones) {
@@ -121,11 +158,36 @@ fn pick(microphones: [Calibration], criteria: Criteria) -> Picks {
 }
 
 spec fn Unit.key(self) -> Str { @microphone.serial.key }
+
 spec fn Pair.has(self, key: Str) -> Bool { @first.serial.key == key or @second.serial.key == key }
+
+// Whether each pair is two of the run's microphones, of one model, and within that model's limits.
+pub spec fn are_sound(pairs: [Pair], microphones: [Calibration], catalog: Catalog) -> Bool {
+  every criteria in catalog.entries {
+    every pair in pairs { pair.is_sound(microphones, criteria) }
+  }
+}
+
+spec fn Pair.is_sound(self, microphones: [Calibration], criteria: Criteria) -> Bool {
+  microphones.has(@first)
+    and microphones.has(@second)
+    and @first.model == @second.model
+    and if @first.model == criteria.model_name() { may_pair(@first, @second, criteria) }
+}
+
+// Whether the lists have only these microphones, unchanged, and none of them twice.
+spec fn Picks.lists_once(self, microphones: [Calibration]) -> Bool {
+  are_disjoint(@pairs)
+    and are_distinct(@unpaired)
+    and (every pair in @pairs { microphones.has(pair.first) and microphones.has(pair.second) })
+    and every unit in @unpaired {
+      microphones.has(unit.microphone) and not is_paired(unit.key(), @pairs)
+    }
+}
 
 spec fn Picks.has(self, key: Str) -> Bool { is_paired(key, @pairs) or is_listed(key, @unpaired) }
 
-spec fn is_paired(key: Str, pairs: [Pair]) -> Bool {
+pub spec fn is_paired(key: Str, pairs: [Pair]) -> Bool {
   any pair in pairs { pair.has(key) }
 }
 
@@ -133,7 +195,7 @@ spec fn is_listed(key: Str, units: [Unit]) -> Bool {
   any unit in units { unit.key() == key }
 }
 
-spec fn are_disjoint(pairs: [Pair]) -> Bool {
+pub spec fn are_disjoint(pairs: [Pair]) -> Bool {
   every i, pair in pairs {
     pair.first.serial.key != pair.second.serial.key and every j in 0..i {
       not pairs[j].has(pair.first.serial.key) and not pairs[j].has(pair.second.serial.key)
