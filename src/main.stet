@@ -40,10 +40,11 @@ Options is cli.Cli {
 claim before save_results(_, files) {
   last read_batch returned collected
     and last read_lists returned listed
-    and last boxed.kept_pairs(rows, stock, _) returned found
+    and last boxed.kept_pairs(rows, stock, limits) returned found
     and last pairing.pick_by_model(microphones, used, kept) returned groups
     and rows == listed
     and stock == microphones
+    and limits == used
     and kept == found
     and microphones == collected.microphones()
     and used == collected.catalog
