@@ -702,3 +702,31 @@ test "a list that can't be used stops the run before it writes" with scenarios {
     expect read_file("out/pairs.csv") is none
   })
 }
+
+test "a comma doesn't hide that a file may be corrected" with scenarios {
+  with_workshop(() => {
+    lines = [
+      "Calibrated:,yes,",
+      "\"Reference subtracted:\",\"TRUE\",",
+      "Kalibreret,ja",
+      "Calibrated:,no,",
+      "Calibrated:,2026-12-01,",
+      "Calibrated:,,",
+      "Calibrated:,yes,\nCorrected: no",
+      "Compensated:,1,\nCorrected: yes",
+      "Operator:,JH,",
+    ]
+    files = List.filled_by(lines.size, at => {
+      level = if lines[at].ends_with("Corrected: yes") { 4 } else { 5 }
+      "Serial:,{at + 1},\nRig:,E,\n{lines[at]}\n500,{level},0\n2000,{level},0\n"
+    })
+
+    reason =
+      "line 3: can't tell if the file is corrected; write 'Corrected: yes' or 'Corrected: no'"
+    expect run_on(files) == setting_aside("3 pairs, 0 microphones unpaired, 3 files set aside", [
+      (0, reason),
+      (1, reason),
+      (2, reason),
+    ])
+  })
+}
