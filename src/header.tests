@@ -239,6 +239,48 @@ test "a word for calibrated, alone or with a yes, is in doubt however its line i
   }
 }
 
+// The ways that a spreadsheet may save a label and its answer, among other cells.
+fn saved_rows(label: Str, answer: Str) -> List<Text> {
+  var rows = List<Text>()
+  for separator in [",", ", ", ";", "\t"] {
+    for quote in ["", "\""] {
+      for layout in ["L|A", "L:|A|", "L=|A||", "L|:|A", "L:||A", "L|||A|", "|L|A", "#|L:|A"] {
+        cells = layout.split('|').map(cell => match cell.strip_prefix("L") {
+          some(colon) => "{label}{colon}"
+          none => cell.replace("A", answer)
+        })
+
+        rows.push(cells.map(cell => "{quote}{cell}{quote}").join(separator))
+      }
+    }
+  }
+
+  rows
+}
+
+test "however a sheet is saved, a row that says that it's calibrated never goes unnoticed" {
+  for row in saved_rows(each_calibrated(), each("yes", "Ja", "TRUE", "1")) {
+    expect mark_in(row) fails BadHeader.unclear_mark(1)
+    expect mark_in("{row}\nCorrected: yes") and not mark_in("{row}\nCorrected: no")
+  }
+}
+
+test "however a sheet is saved, a row that says that it's corrected is never taken for a no" {
+  for row in saved_rows(each_corrected(), each("yes", "Ja", "TRUE", "1")) {
+    expect (mark_in(row) catch BadHeader(_) { true })
+    expect_refused_beside("Corrected: no", row)
+  }
+}
+
+test "however a sheet is saved, a word for calibrated is ordinary with another answer" {
+  name = each_calibrated()
+  for answer in ["no", "nej", "FALSE", "0", "2026-12-01", "1,5"] {
+    for row in saved_rows(name, answer) { expect not mark_in(row) }
+  }
+
+  expect not mark_in("{name}:,,\n\"{name}:\",\"\",\n{name},:,\n{name}:;;")
+}
+
 test "a clear mark settles a word for calibrated, above it or below" {
   line = "{each_calibrated()}{each("", ": yes")}"
   (mark, says_yes) = if each(true, false) {
