@@ -23,6 +23,7 @@
 8. A run with `--tolerance` ignores Model lines, and its results say nothing of models.
 9. Adding microphones to a run never splits a kept pair. Rules 1 and 2 hold for kept pairs too.
 10. Keeping a pair changes no calibration file.
+11. Saving a sheet with commas never hides a line that says it's corrected or calibrated.
 
 ## Other rules
 - A microphone whose readings, or whose rig's correction, stop short of either end of its own grid is set
@@ -38,6 +39,7 @@
 - A file with no clear corrected mark is set aside if its header has "correct", "korrig" or "korrekt"
   anywhere in it. So is one whose Serial, Rig or Corrected lines contradict each other.
 - A Corrected line with a blank answer sets the file aside, whether it ends in `:`, `=`, `;` or a tab.
+  So does one with a comma between its colon and its answer, as in `Corrected:,yes,`.
 - `Calibrated:` or `Calibrated=` with a blank answer is an ordinary line, as are the other five such names.
   With only commas, semicolons or tabs after it, as a spreadsheet fills out a row, the name is alone.
 - "Uncorrected", "Not corrected", "Ukorrigeret" and "Ikke korrigeret" alone on a line mean no. With

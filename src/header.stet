@@ -257,10 +257,12 @@ const calibrated_labels = [
 ]
 
 // A label is still alone on its line if a spreadsheet has filled out the row.
-const row_fill = ascii_set(",;\t \"")
+const row_fill = ascii_set(";\t \"")
 
 fn says_calibrated(line: Line) -> Bool {
-  entry = entry_on(Line { ..line, text: line.text.trim().trim_chars(row_fill) })
+  // No label or yes has a comma in it, so here a comma separates cells as a semicolon does.
+  cells = line.text.replace(",", ";")
+  entry = entry_on(Line { ..line, text: cells.trim().trim_chars(row_fill) })
   if not calibrated_labels.has(key_of(entry.label)) { return false }
   answer = entry.value else return true
   yes_or_no(as_label(answer)) == true
