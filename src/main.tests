@@ -730,3 +730,30 @@ test "a comma doesn't hide that a file may be corrected" with scenarios {
     ])
   })
 }
+
+test "an option that has one value can't be given twice, however it's spelled" with scenarios {
+  with_workshop(() => {
+    write_file("bass", "20 1000 1\n")
+    write_file("treble", "1000 20000 1\n")
+    write_file("c", "Rig: E\n10 1\n30000 1\n")
+    write_file("day/1", "Serial: 1\nRig: E\n20 14 0\n1000 5 0\n20000 5 0\n")
+    write_file("day/2", "Serial: 2\nRig: E\n20 5 0\n1000 5 0\n20000 5 0\n")
+    (name, letter, values, rest) = each(
+      ("--tolerance", "-t", ["bass", "treble"], "-o out"),
+      ("--out", "-o", ["out", "other"], "-t bass"),
+      ("--points-per-octave", "", ["12", "3"], "-t bass -o out"),
+    )
+    var spellings: List<Text> = ["{name} ", "{name}="]
+    if not letter.is_empty() { spellings += ["{letter} ", Text(letter)] }
+    for first in spellings {
+      for second in spellings {
+        for value in values {
+          run = run_command("{first}{values[0]} -c c {rest} day {second}{value}")
+          expect run.exit_code == 2 and run.stdout == ""
+          expect run.stderr.contains("{name} was given twice")
+          expect read_file("out/pairs.csv") is none and read_file("other/pairs.csv") is none
+        }
+      }
+    }
+  })
+}
