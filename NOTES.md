@@ -24,6 +24,7 @@
 9. Adding microphones to a run never splits a kept pair. Rules 1 and 2 hold for kept pairs too.
 10. Keeping a pair changes no calibration file.
 11. Saving a sheet with commas never hides a line that says it's corrected or calibrated.
+12. No option's value is silently replaced by another.
 
 ## Other rules
 - A microphone whose readings, or whose rig's correction, stop short of either end of its own grid is set

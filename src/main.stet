@@ -218,7 +218,7 @@ fn complain(exit_code: u8, message: Str) -> u8 {
 }
 
 fn main() -> u8 {
-  options = cli.read<Options>("micpair") catch e { return cli.report(e) }
+  options = cli.read<Options>("micpair", reject_repeats: true) catch e { return cli.report(e) }
   (listed, collected) = (read_lists(options.keep), read_batch(options)) catch e {
     return match e {
       BadInput(bad) => complain(2, bad.message)
