@@ -757,3 +757,24 @@ test "an option that has one value can't be given twice, however it's spelled" w
     }
   })
 }
+
+test "the end of a sentence doesn't pass for the corrected mark" with scenarios {
+  with_workshop(() => {
+    files = [
+      flat_under("Serial: 1\n# These levels have not been\n# corrected."),
+      flat_under("Serial: 2\nNote: niveauerne er endnu ikke\nKorrigeret."),
+      flat_under("Serial: 3\n# These levels have been\n# corrected.\nCorrected: yes", 4),
+      flat_under("Serial: 4\n# Corrected", 4),
+      flat_under("Serial: 5\n* Already corrected.", 4),
+      flat_under("Serial: 6\nCorrected: yes.", 4),
+      flat_under("Serial: 7\nUncorrected."),
+      flat_under("Serial: 8"),
+    ]
+    reason =
+      "line 3: can't tell if the file is corrected; write 'Corrected: yes' or 'Corrected: no'"
+    expect run_on(files) == setting_aside("3 pairs, 0 microphones unpaired, 2 files set aside", [
+      (0, reason),
+      (1, reason),
+    ])
+  })
+}
