@@ -204,6 +204,35 @@ test "a no stands beside a line that agrees with it, or that's about something e
   }
 }
 
+// Every way to break a sentence into lines, each of which begins with `start`.
+fn wrappings(sentence: Str, start: Str) -> List<Text> {
+  words = sentence.words().list()
+  var texts: List<Text> = ["{start}{words[0]}"]
+  for word in words[1..] {
+    texts = texts.flat_map(text => ["{text} {word}", "{text}\n{start}{word}"])
+  }
+
+  texts
+}
+
+test "a sentence about a raw file never marks it as corrected, wherever its lines break" {
+  sentence = each(
+    "These levels have not been corrected.",
+    "THIS HAS YET TO BE CORRECTED.",
+    "It was never \"corrected.\"",
+    "Niveauerne er endnu ikke korrigeret.",
+    "Skal senere blive Korrigeret .",
+  )
+  for start in ["", "# ", "*", "; ", "\t"] {
+    for text in wrappings(sentence, start) {
+      for end in ["", " \r\n", "\nSerial: 1"] {
+        expect not (mark_in("{text}{end}") catch BadHeader(_) { false })
+        expect not (mark_in("20 0 0\n{text}{end}") catch BadHeader(_) { false })
+      }
+    }
+  }
+}
+
 // The words of README.md that could be about the file or about its rig.
 fn each_calibrated() -> Str {
   each(
