@@ -232,11 +232,17 @@ pub fn is_corrected(sheet: Sheet) -> Bool {
 fn mark_on(line: Line) -> Bool? {
   entry = entry_on(line)
   mark = try mark_called(entry.label)
+  if may_end_sentence(line, entry) { return none }
   answer = entry.value else return mark
 
   // The answer to "Not corrected:" could be read either way, and a blank one is neither yes nor no.
   if mark and yes_or_no(as_label(answer)) is some(is_yes) { return is_yes }
   fail BadHeader.unclear_mark(line.number)
+}
+
+// The line above "corrected." may be "These levels have not been".
+fn may_end_sentence(line: Line, entry: Entry) -> Bool {
+  entry.label is "corrected" | "korrigeret" and entry.value is none and line.text.has('.')
 }
 
 fn hints_at_correction(line: Line) -> Bool { mentions_correction(line) or says_calibrated(line) }

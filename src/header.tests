@@ -94,7 +94,22 @@ test "a blank answer is no mark, whatever stands for the colon" {
 }
 
 test "spaces after a mark don't make it a blank answer" {
-  expect mark_in(each("Corrected  ", "\tCorrected. \r\r\n", "*\tCorrected", "; Corrected"))
+  expect mark_in(each("Corrected  ", "\tAlready corrected. \r\r\n", "*\tCorrected", "; Corrected"))
+}
+
+test "one word with a full stop is no mark, and only another line's yes settles it" {
+  start = each("", "\t", "# ", "*", "; ")
+  line = "{start}{each("Corrected", "korrigeret")}{each(".", " .", ". \r\r")}"
+  expect mark_in(line) fails BadHeader.unclear_mark(1)
+  expect mark_in("{line}\n{each_no()}") fails BadHeader.disputed_no(1)
+  expect mark_in("{line}\nCorrected: yes") and mark_in("Korrigeret\n{line}")
+}
+
+test "every other mark may have a full stop" {
+  expect mark_in(
+    each("Already corrected.", "Allerede korrigeret.", "Corrected: yes.", "Korrigeret.: ja")
+  )
+  expect not mark_in("{each_no()}.")
 }
 
 // The words of README.md and NOTES.md, written out apart from the tables that they check.
@@ -221,7 +236,7 @@ test "a sentence about a raw file never marks it as corrected, wherever its line
     "THIS HAS YET TO BE CORRECTED.",
     "It was never \"corrected.\"",
     "Niveauerne er endnu ikke korrigeret.",
-    "Skal senere blive Korrigeret .",
+    "Skal senere blive Korrigeret\u{a0}.",
   )
   for start in ["", "# ", "*", "; ", "\t"] {
     for text in wrappings(sentence, start) {
