@@ -778,3 +778,32 @@ test "the end of a sentence doesn't pass for the corrected mark" with scenarios 
     ])
   })
 }
+
+test "a boxed pair isn't dropped when its rig's correction is forgotten" with scenarios {
+  with_workshop(() => {
+    write_stock([chain[0], chain[3]])
+    write_file("stock/102", "Serial: 102\nRig: W\n500 6.8 0\n1000 6.8 0\n2000 6.8 0\n")
+    write_file("stock/103", "Serial: 103\nRig: W\n500 7.6 0\n1000 7.6 0\n2000 7.6 0\n")
+    write_file("boxed.csv", "first,second\n90,91\n102,103\n")
+    run = run_command("-t t -c c -o out --keep boxed.csv stock")
+    expect run.exit_code == 2 and run.stdout == ""
+    expect run.stderr.starts_with("micpair: boxed.csv: line 3: can't keep 102 and 103 as a pair: ")
+    expect read_file("out/pairs.csv") is none
+
+    write_file("w", "Rig: W\n100 2\n9000 2\n")
+    expect run_command("-t t -c c -c w -o out --keep boxed.csv stock")
+      == CommandResult { stdout: "1 pair, 2 microphones unpaired, 0 files set aside\n" }
+    expect read_file("out/pairs.csv") == "{heading}102,103,0.200,500\n"
+  })
+}
+
+test "a pair isn't sold while a file has one of its numbers, even with a note" with scenarios {
+  with_workshop(() => {
+    write_stock([chain[0], chain[3], ("102 redo", "5.8")])
+    write_file("boxed.csv", "first,second\n102,103\n")
+    run = run_command("-t t -c c -o out --keep boxed.csv stock")
+    expect run.exit_code == 2 and run.stdout == ""
+    expect run.stderr.starts_with("micpair: boxed.csv: line 2: can't keep 102 and 103 as a pair: ")
+    expect read_file("out/pairs.csv") is none
+  })
+}
