@@ -147,6 +147,11 @@ fn Batch.accept(edit self, file: Str, sheet: Sheet) {
   @accepted[microphone.serial.key] = microphone
 }
 
+// Whether any measurement has this serial number, however damaged it is.
+pub spec fn Batch.was_given(self, serial: Name) -> Bool {
+  any sheet in @sheets { header.serial_keys(sheet).has(serial.key) }
+}
+
 // They're in order of serial number, so that results don't depend on the order of the files.
 pub fn Batch.microphones(self) -> List<Calibration> {
   claim calibration.have_distinct_serials(result)

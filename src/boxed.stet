@@ -168,7 +168,7 @@ spec fn is_as_given(pair: Pair, row: Row) -> Bool {
 }
 
 // Whether the pair is these two microphones, either way around.
-spec fn joins(pair: Pair, a: Name, b: Name) -> Bool {
+pub spec fn joins(pair: Pair, a: Name, b: Name) -> Bool {
   (pair.first.serial.key == a.key and pair.second.serial.key == b.key)
     or (pair.first.serial.key == b.key and pair.second.serial.key == a.key)
 }

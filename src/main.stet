@@ -51,6 +51,21 @@ claim before save_results(_, files) {
     and files == report.files(collected, microphones, groups)
 }
 
+// No box is split or forgotten: if any measurement has one of a listed pair's serial numbers,
+// whether it's used or set aside, then only results that have that pair are saved.
+claim before save_results(_, _) {
+  last read_batch returned collected
+    and last read_lists returned listed
+    and last pairing.pick_by_model returned groups
+    and every row in listed {
+      if collected.was_given(row.first) or collected.was_given(row.second) {
+        any group in groups {
+          any pair in group.picks.pairs { boxed.joins(pair, row.first, row.second) }
+        }
+      }
+    }
+}
+
 // Nothing is written or removed in any other way.
 claim never uses files except [files.read, save_results]
 
