@@ -1,10 +1,7 @@
 # Notes
 
 ## Open questions about the spec
-- What should happen to a kept pair that breaks rule 1 or 2? The ticket says that it stays a pair, but
-  doesn't lift those rules. So the run stops with exit 2, and names the list, the line and the microphones,
-  if a kept pair no longer meets its limits, mixes two models, is one microphone twice, or shares a
-  microphone with another kept pair. Taking the row out puts its microphones on offer again.
+None.
 
 ## Rules that must always hold
 1. No microphone appears in two pairs, or is paired with itself, even if a note or a date follows its
@@ -21,7 +18,9 @@
 6. A run never changes a file that's already there, and never leaves half of its results.
 7. One model's limits never change another model's curves or pairs.
 8. A run with `--tolerance` ignores Model lines, and its results say nothing of models.
-9. Adding microphones to a run never splits a kept pair. Rules 1 and 2 hold for kept pairs too.
+9. A pair that's listed for keeping stays together, or the run stops, unless no measurement has either
+   serial number. Rules 1 and 2 hold for kept pairs too: one that's outside the run's limits, mixes models
+   or repeats a microphone stops the run.
 10. Keeping a pair changes no calibration file.
 11. Saving a sheet with commas never hides a line that says it's corrected or calibrated.
 12. No option's value is silently replaced by another.
@@ -76,8 +75,7 @@
 - Nothing is remembered between runs but what `--keep` gives, so take sold microphones out of the next
   run's input.
 - A pair that's given to `--keep` more than once, either way around, is kept once, as it was first given.
-- A file that's set aside isn't usable, so a row counts as sold if both of its microphones' files are set
-  aside. A sold row is skipped even if it repeats a serial number.
+- A sold row is skipped even if it repeats a serial number.
 - A list's first two columns are named exactly `first` and `second`, with a comma between them. Its text
   is read as a measurement's is, so UTF-16, or lines that end in CR alone, stop the run.
 - In a list, a line of just spaces is blank, even above the first line, but `,,,` is a row without two

@@ -152,6 +152,12 @@ pub spec fn Batch.was_given(self, serial: Name) -> Bool {
   any sheet in @sheets { header.serial_keys(sheet).has(serial.key) }
 }
 
+pub fn Batch.has_file_for(self, serial: Name) -> Bool {
+  claim result == @was_given(serial)
+
+  @first_files.has(serial.key)
+}
+
 // They're in order of serial number, so that results don't depend on the order of the files.
 pub fn Batch.microphones(self) -> List<Calibration> {
   claim calibration.have_distinct_serials(result)
@@ -161,6 +167,7 @@ pub fn Batch.microphones(self) -> List<Calibration> {
   }
 
   claim every microphone in result { @catalog.covers(microphone.model) }
+  claim every microphone in result { @was_given(microphone.serial) }
 
   @accepted.values().sorted_by(microphone => microphone.serial.key[..])
 }

@@ -1,4 +1,5 @@
 // Finds the pairs that earlier lists have, and that are still in stock.
+import ./batch { Batch }
 import ./calibration { Calibration }
 import ./catalog { Catalog }
 import ./comparison { is_match, margin_of, may_pair }
@@ -8,6 +9,7 @@ import ./pairs_list { Row }
 
 pub type Fault =
   | half_missing(missing: Name)
+  | neither_usable
   | with_itself
   | second_partner(microphone: Name, partner: Name)
   | two_models
@@ -19,6 +21,8 @@ pub Unkeepable is Shown {
   fn text(self) -> Text {
     reason: Text = match @fault {
       :half_missing(missing) => "there is no usable file for {missing.text}"
+      :neither_usable =>
+        "there is no usable file for either, but at least one has a file that's set aside"
       :with_itself => "they're the same microphone"
       :second_partner(microphone, partner) =>
         "{microphone.text} is already kept with {partner.text}"
@@ -32,13 +36,14 @@ pub Unkeepable is Shown {
 }
 
 // A boxed pair that can't be sold as a pair fails the run, since leaving it out would split it.
-pub fn kept_pairs(rows: [Row], microphones: [Calibration], catalog: Catalog) -> List<Pair> {
+pub fn kept_pairs(rows: [Row], microphones: [Calibration], collected: Batch) -> List<Pair> {
   proved require calibration.have_distinct_serials(microphones)
+  proved require every microphone in microphones { collected.was_given(microphone.serial) }
 
-  // A row is only skipped if neither of its microphones is in the run. Otherwise they stay a pair.
+  // A row is only skipped if no measurement has either serial number. Otherwise they stay a pair.
   claim if succeeds {
     every row in rows {
-      is_sold(row, microphones) or any pair in result { joins(pair, row.first, row.second) }
+      is_sold(row, collected) or any pair in result { joins(pair, row.first, row.second) }
     }
   }
 
@@ -49,14 +54,19 @@ pub fn kept_pairs(rows: [Row], microphones: [Calibration], catalog: Catalog) -> 
     }
   }
 
+  // Each pair's model is in the catalog, so listing them model by model leaves none out.
+  claim if succeeds {
+    every pair in result { collected.catalog.covers(pair.first.model) }
+  }
+
   // Keeping never sells a microphone twice, or two that don't match.
   claim if succeeds {
-    are_disjoint(result) and are_sound(result, microphones, catalog)
+    are_disjoint(result) and are_sound(result, microphones, collected.catalog)
   }
 
   // Rows are never refused if each is sold or a good pair, and none gives a second partner.
   claim if every row in rows {
-    is_sold(row, microphones) or is_good(row, rows, microphones, catalog)
+    is_sold(row, collected) or is_good(row, rows, microphones, collected.catalog)
   } {
     succeeds
   }
@@ -64,18 +74,18 @@ pub fn kept_pairs(rows: [Row], microphones: [Calibration], catalog: Catalog) -> 
   stock = Map.of(microphones, microphone => (microphone.serial.key, microphone))
   var boxes = Boxes {}
   for at, row in rows {
-    invariant are_sound(boxes.pairs, microphones, catalog)
+    invariant are_sound(boxes.pairs, microphones, collected.catalog)
     invariant every pair in boxes.pairs {
       any source in rows { is_as_given(pair, source) }
     }
 
     invariant every i in 0..at {
-      is_sold(rows[i], microphones)
+      is_sold(rows[i], collected)
         or any pair in boxes.pairs { joins(pair, rows[i].first, rows[i].second) }
     }
 
-    if not stock.has(row.first.key) and not stock.has(row.second.key) { continue }
-    boxes.add(pair_of(row, stock, catalog)) catch fault { fail Unkeepable { row, fault } }
+    if not collected.has_file_for(row.first) and not collected.has_file_for(row.second) { continue }
+    boxes.add(pair_of(row, stock, collected.catalog)) catch fault { fail Unkeepable { row, fault } }
   }
 
   boxes.pairs
@@ -91,6 +101,7 @@ fn pair_of(row: Row, stock: Map<Text, Calibration>, catalog: Catalog) -> Pair {
     stock.get(row.first.key) == result.first and stock.get(row.second.key) == result.second
   }
 
+  if not stock.has(row.first.key) and not stock.has(row.second.key) { fail Fault.neither_usable }
   first = stock.get(row.first.key) else fail Fault.half_missing(row.first)
   second = stock.get(row.second.key) else fail Fault.half_missing(row.second)
   if first.serial.key == second.serial.key { fail Fault.with_itself }
@@ -135,10 +146,8 @@ fn Boxes.add(edit self, pair: Pair) {
   @pairs.push(pair)
 }
 
-spec fn is_sold(row: Row, microphones: [Calibration]) -> Bool {
-  every microphone in microphones {
-    microphone.serial.key != row.first.key and microphone.serial.key != row.second.key
-  }
+spec fn is_sold(row: Row, collected: Batch) -> Bool {
+  not collected.was_given(row.first) and not collected.was_given(row.second)
 }
 
 spec fn is_good(row: Row, rows: [Row], microphones: [Calibration], catalog: Catalog) -> Bool {

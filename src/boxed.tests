@@ -1,4 +1,3 @@
-import ./batch { Batch }
 import ./comparison { Margin }
 import ./model { Model }
 import ./sheet { Sheet }
@@ -16,7 +15,7 @@ const stock = [
   ("B2", "B", "2 0", "2 0"),
 ]
 
-fn kept_of(rows: Str) -> List<Pair> {
+fn kept_of(rows: Str, other_files: [Text] = []) -> List<Pair> {
   var catalog = Catalog()
   catalog.add(Model.read(Sheet("Model: A\nSensitivity: 1\n1000 2000 0.5 10"), 1))
   catalog.add(Model.read(Sheet("Model: B\nSensitivity: 2\n1000 2000 0.5 10"), 1))
@@ -26,15 +25,16 @@ fn kept_of(rows: Str) -> List<Pair> {
     collected.add_measurement("file", Sheet(text))
   }
 
-  kept_pairs(pairs_list.read("old.csv", "first,second\n{rows}"), collected.microphones(), catalog)
+  for text in other_files { collected.add_measurement("other", Sheet(text)) }
+  kept_pairs(pairs_list.read("old.csv", "first,second\n{rows}"), collected.microphones(), collected)
 }
 
 fn serials_of(rows: Str) -> List<Text> {
   kept_of(rows).map(pair => "{pair.first.serial.text} {pair.second.serial.text}")
 }
 
-fn refusal_of(rows: Str) -> Text {
-  _ = kept_of(rows) catch e { return "{e}" }
+fn refusal_of(rows: Str, other_files: [Text] = []) -> Text {
+  _ = kept_of(rows, other_files) catch e { return "{e}" }
   "nothing was refused"
 }
 
@@ -46,6 +46,29 @@ test "pairs are kept as they're given, with this run's spelling and margins" {
 
 test "a sold pair is skipped, whatever else is wrong with it" {
   expect serials_of("90,91\nA1,A2\n90,92\n93,93") == ["A1 A2"]
+}
+
+test "a row isn't sold if either serial number is in a file, whyever that's set aside" {
+  rest = "Model: A\nCorrected\n1000 0 0\n2000 0 0"
+  files = each<List<Text>>(
+    ["Serial: x9"],
+    ["Serial: X9 redo\n{rest}"],
+    ["Serial: X9\n{rest}", "Serial: X9\n{rest}"],
+    ["Serial: X7\nSerial: X9\n{rest}"],
+    ["{rest}\nSerial: X9"],
+    ["Serial: X9\n{rest}\n3000 ?"],
+    ["Serial: X9\n{rest.replace("Model: A", "Model: Z")}"],
+  )
+  (first, second) = each(("X9", "X8"), ("X8", "X9"), ("X9", "X9"))
+  expect refusal_of("90,91\n{first},{second}", files)
+    == "old.csv: line 3: can't keep {first} and {second} as a pair: "
+      + "there is no usable file for either, but at least one has a file that's set aside"
+}
+
+test "a row is still sold beside a file with another serial number, or one that can't be read" {
+  other: Text =
+    each("Serial: X7", "Serial: X9-2", "X9", "Serial: X9\rModel: A\r", "S\0/\0N\0:\0X\09")
+  expect kept_of("X8,X9", [other]) == []
 }
 
 test "a pair that's given again is kept once, as it was first given" {

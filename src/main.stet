@@ -40,11 +40,11 @@ Options is cli.Cli {
 claim before save_results(_, files) {
   last read_batch returned collected
     and last read_lists returned listed
-    and last boxed.kept_pairs(rows, stock, limits) returned found
+    and last boxed.kept_pairs(rows, stock, source) returned found
     and last pairing.pick_by_model(microphones, used, kept) returned groups
     and rows == listed
     and stock == microphones
-    and limits == used
+    and source.catalog == used
     and kept == found
     and microphones == collected.microphones()
     and used == collected.catalog
@@ -242,9 +242,7 @@ fn main() -> u8 {
   }
 
   microphones = collected.microphones()
-  kept = boxed.kept_pairs(listed, microphones, collected.catalog) catch e {
-    return complain(2, "{e}")
-  }
+  kept = boxed.kept_pairs(listed, microphones, collected) catch e { return complain(2, "{e}") }
 
   groups = pairing.pick_by_model(microphones, collected.catalog, kept)
   save_results(options.out.path(), report.files(collected, microphones, groups)) catch e {

@@ -659,12 +659,13 @@ test "a sold pair, or a list with no rows, changes nothing" with scenarios {
   })
 }
 
-test "a pair whose files are both set aside counts as sold" with scenarios {
+test "a pair that was measured again, with its old files left in, stops the run" with scenarios {
   with_workshop(() => {
     write_file("boxed.csv", "{heading}A1,B2\n")
-    run = run_command("{setup} -o out --keep boxed.csv in in")
-    expect run.exit_code == 1
-    expect run.stdout == "0 pairs, 0 microphones unpaired, 4 files set aside\n"
+    reason = "there is no usable file for either, but at least one has a file that's set aside"
+    expect run_command("{setup} -o out --keep boxed.csv in in")
+      == failure(2, "boxed.csv: line 2: can't keep A1 and B2 as a pair: {reason}")
+    expect read_file("out/pairs.csv") is none
   })
 }
 

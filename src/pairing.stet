@@ -38,6 +38,12 @@ pub fn pick_by_model(microphones: [Calibration], catalog: Catalog, kept: [Pair])
     }
   }
 
+  claim every pair in kept {
+    if catalog.covers(pair.first.model) {
+      any group in result { group.picks.pairs.has(pair) }
+    }
+  }
+
   // Kept or not, no microphone is in two pairs, or both paired and listed as unpaired.
   claim every group in result { group.picks.lists_once(microphones) }
 
