@@ -808,3 +808,32 @@ test "a pair isn't sold while a file has one of its numbers, even with a note" w
     expect read_file("out/pairs.csv") is none
   })
 }
+
+fn write_eight_in_stock() {
+  write_stock(chain)
+  write_stock([("201", "20"), ("202", "20"), ("301", "30"), ("302", "30")])
+}
+
+test "ditto marks don't hide a row of a list" with scenarios {
+  with_workshop(() => {
+    write_eight_in_stock()
+    write_file("boxed.csv", "first,second,note\n201,202,boxed Monday\n301,302,\"\n102,103,\"\n")
+    expect run_command("-t t -c c -o out --keep boxed.csv stock")
+      == failure(2, "boxed.csv: a quote isn't closed, on line 3")
+    expect read_file("out/pairs.csv") is none
+  })
+}
+
+test "a note with quotes in it is skipped, if it leaves no cell open" with scenarios {
+  with_workshop(() => {
+    write_eight_in_stock()
+    write_file("stock/900", "Serial: 900\nRig: W\n500 5 0\n1000 5 0\n2000 5 0\n")
+    rows = "301,302,case 5\"\n102,103,case 6\"\n201,202,\"shelf 1, left\"\n90,91,\"Big\" box\n"
+    write_file("boxed.csv", "first,second,note\n{rows}")
+    run = run_command("-t t -c c -o out --keep boxed.csv stock")
+    expect run.exit_code == 1
+    expect run.stdout == "3 pairs, 2 microphones unpaired, 1 file set aside\n"
+    expect read_file("out/pairs.csv")
+      == "{heading}301,302,1.000,500\n102,103,0.200,500\n201,202,1.000,500\n"
+  })
+}
