@@ -71,6 +71,35 @@ test "no row is lost to a quote that isn't closed, or to lines that end in CR al
   expect keys_in("first,second,margin_db\r1,2,0.1\r") fails csv.ParseError { kind: :bare_cr, .. }
 }
 
+table Stroke | text: Str {
+  quote      | "\""
+  comma      | ","
+  space      | " "
+  word       | "box"
+}
+
+table LineEnd | text: Str {
+  lf          | "\n"
+  crlf        | "\r\n"
+  blank       | "\n\n"
+  cr          | "\r"
+}
+
+type Note = List<Stroke> where it.size <= 4
+type NotedLines = List<(Note, LineEnd)> where 1 <= it.size <= 5
+
+test "whatever the notes are, each line gives its row or the list is refused" (lines: NotedLines) {
+  var text = "", expected = List<Text>()
+  for at, (note, end) in lines {
+    if at > 0 { expected.push("a{at} b{at}") }
+    start = if at == 0 { "first,second" } else { "a{at},b{at}" }
+    text.add("{start},{note.map(stroke => stroke.text).join("")}{end.text}")
+  }
+
+  keys = keys_in(text) catch csv.ParseError(_) { return }
+  expect keys == expected
+}
+
 // Any serial number that a run accepts has to be found again in the list that the run writes.
 fn expect_read_back(serial: Str) {
   var collected = Batch(Catalog.of_tolerance(grid.from_tolerance(Sheet("500 1000 1"), 1)))
