@@ -77,7 +77,7 @@ None.
 - A pair that's given to `--keep` more than once, either way around, is kept once, as it was first given.
 - A sold row is skipped even if it repeats a serial number.
 - A list's first two columns are named exactly `first` and `second`, with a comma between them. Its text
-  is read as a measurement's is, so UTF-16, or lines that end in CR alone, stop the run.
+  is read as a measurement's is, so UTF-16, or lines that end in CR alone, even between quotes, stop the run.
 - In a list, a line of just spaces is blank, even above the first line, but `,,,` is a row without two
   serial numbers. So is a row with a note after a serial number, in the same cell. The `'` that keeps a
   serial number from running as a formula is taken off again.

@@ -18,25 +18,37 @@ pub BadList is Shown {
 }
 
 pub fn read(file: Str, contents: [u8]) -> List<Row> {
-  text = as_csv(contents)
-  var reader = csv.reader(text, ',')
-  if not (reader.next() and reader.row is ["first", "second", ..]) { fail BadList.wrong_heading }
+  var rows = List<Row>(), has_heading = false
+  for index, bytes in contents.split('\n').list() {
+    line = index + 1
+    cells = cells_on(sheet.decode(bytes).trim(), line) else continue
+    if not has_heading {
+      if cells is not ["first", "second", ..] { fail BadList.wrong_heading }
+      has_heading = true
+      continue
+    }
 
-  var rows = List<Row>()
-  while reader.next() {
-    line = reader.line
     [some(first), some(second)] =
-      reader.row.first_items(2).map(serial_in) else fail BadList.not_two_serials(line)
+      cells.first_items(2).map(serial_in) else fail BadList.not_two_serials(line)
     rows.push(Row { file, line, first, second })
   }
 
+  if not has_heading { fail BadList.wrong_heading }
   rows
 }
 
 // The list may have been edited by hand, and a note such as `5" box` mustn't make it unreadable.
-fn as_csv(contents: [u8]) -> Text {
-  lines = contents.split('\n').map(line => Text(sheet.decode(line).trim()))
-  csv.repair(lines.join("\n"), ',', csv.Leniency { quotes: :allow_stray, trim_around_quotes: true })
+const leniency = csv.Leniency { quotes: :allow_stray, trim_around_quotes: true }
+
+// Each line is read by itself, so that no quote can take in the next one. A blank one gives none.
+fn cells_on(text: Str, line: Size) -> List<Text>? {
+  // Between quotes, csv would let a CR pass, along with the row that follows it.
+  if text.has('\r') { fail csv.ParseError { line, kind: :bare_cr } }
+  rows = csv.rows(csv.repair(text, ',', leniency), ',') catch e {
+    fail csv.ParseError { ..e, line }
+  }
+
+  rows.first()
 }
 
 fn serial_in(cell: Str) -> Name? { header.parse_serial(csv.unescape_formula(cell.trim())) }

@@ -39,7 +39,7 @@ test "serial numbers are compared as on a Serial line" {
 }
 
 test "a note in a later column is ignored" {
-  note = each("5\" box", "\"Big\" box", "\"box 1,\n5,6\"", "=A1", ",,,")
+  note = each("5\" box", "\"Big\" box", "\"shelf 1, left\"", "=A1", ",,,")
   expect keys_in("first,second\n1,2,{note}\n3,4,{note}\n") == ["1 2", "3 4"]
 }
 
@@ -69,6 +69,30 @@ test "no row is lost to a quote that isn't closed, or to lines that end in CR al
   }
 
   expect keys_in("first,second,margin_db\r1,2,0.1\r") fails csv.ParseError { kind: :bare_cr, .. }
+}
+
+test "a quote that's open at the end of its line is refused there, even if a later line closes it" {
+  (note, next) = each(
+    ("\"", "3,4,\""),
+    (" \" ", "3,4, \""),
+    ("\"big box", "3,4,case 5\""),
+    ("\"box 1,", "5,6\""),
+    ("\"Big\" box,\"a\"\"", "\""),
+  )
+  end = each("\n", "\r\n")
+  expect keys_in("first,second{end}{end}1,2,{note}{end}{next}{end}") fails csv.ParseError {
+    line: 3,
+    kind: :unclosed_quote,
+  }
+
+  expect keys_in("first,second,{note}{end}{next}{end}") fails csv.ParseError {
+    line: 1,
+    kind: :unclosed_quote,
+  }
+}
+
+test "quotes don't hide a line that ends in CR alone" {
+  expect keys_in("first,second\n1,2,\"\r3,4,\"\n") fails csv.ParseError { line: 2, kind: :bare_cr }
 }
 
 table Stroke | text: Str {
