@@ -1,7 +1,10 @@
 # Notes
 
 ## Open questions about the spec
-None.
+- Should a yes with another cell after it count, as in `Calibrated:,yes,JH`? For now that's another answer,
+  as it is with semicolons, so the line is ordinary and the correction is subtracted.
+- Should the corrected mark be read across a comma too? For now `Corrected:,yes,` and `Corrected:,no,` are
+  unclear, and always set the file aside. `Corrected,no` is no mark, so another line's yes settles it.
 
 ## Rules that must always hold
 1. No microphone appears in two pairs, or is paired with itself, even if a note or a date follows its
@@ -39,7 +42,6 @@ None.
 - A file with no clear corrected mark is set aside if its header has "correct", "korrig" or "korrekt"
   anywhere in it. So is one whose Serial, Rig or Corrected lines contradict each other.
 - A Corrected line with a blank answer sets the file aside, whether it ends in `:`, `=`, `;` or a tab.
-  So does one with a comma between its colon and its answer, as in `Corrected:,yes,`.
 - `Calibrated:` or `Calibrated=` with a blank answer is an ordinary line, as are the other five such names.
   With only commas, semicolons or tabs after it, as a spreadsheet fills out a row, the name is alone.
 - "Uncorrected", "Not corrected", "Ukorrigeret" and "Ikke korrigeret" alone on a line mean no. With
