@@ -325,6 +325,12 @@ test "however a sheet is saved, a word for calibrated is ordinary with another a
   expect not mark_in("{name}:,,\n\"{name}:\",\"\",\n{name},:,\n{name}:;;")
 }
 
+test "a yes with another cell after it is another answer, and no mark is read across a comma" {
+  expect not mark_in("Calibrated:,yes,JH\nCalibrated:;yes;JH")
+  expect mark_in("Corrected:,{each("yes", "no")},") fails BadHeader.unclear_mark(1)
+  expect mark_in("Corrected: yes\nCorrected,no")
+}
+
 test "a clear mark settles a word for calibrated, above it or below" {
   line = "{each_calibrated()}{each("", ": yes")}"
   (mark, says_yes) = if each(true, false) {
