@@ -1,11 +1,5 @@
 # Notes
 
-## Open questions about the spec
-- Should a yes with another cell after it count, as in `Calibrated:,yes,JH`? For now that's another answer,
-  as it is with semicolons, so the line is ordinary and the correction is subtracted.
-- Should the corrected mark be read across a comma too? For now `Corrected:,yes,` and `Corrected:,no,` are
-  unclear, and always set the file aside. `Corrected,no` is no mark, so another line's yes settles it.
-
 ## Rules that must always hold
 1. No microphone appears in two pairs, or is paired with itself, even if a note or a date follows its
    serial number, or its files name different models.
@@ -44,6 +38,9 @@
 - A Corrected line with a blank answer sets the file aside, whether it ends in `:`, `=`, `;` or a tab.
 - `Calibrated:` or `Calibrated=` with a blank answer is an ordinary line, as are the other five such names.
   With only commas, semicolons or tabs after it, as a spreadsheet fills out a row, the name is alone.
+- A yes with another cell after it is another answer, so `Calibrated:,yes,JH` is an ordinary line.
+- The corrected mark isn't read across a comma. `Corrected:,yes,` and `Corrected:,no,` are unclear, and
+  always set the file aside. `Corrected,no` is no mark, so another line's yes settles it.
 - "Uncorrected", "Not corrected", "Ukorrigeret" and "Ikke korrigeret" alone on a line mean no. With
   an answer, which could be read either way, they set the file aside.
 - A clear mark settles other lines that only mention a correction, but not a mark that's unclear.
