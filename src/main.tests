@@ -236,7 +236,7 @@ fn run_on(
   run_command("-t bands.txt -c rig.txt -o out day")
 }
 
-fn flat_under(header: Str, level: Int = 5) -> Text {
+fn flat_under(header: Str, level: Str = "5") -> Text {
   "{header}\nRig: E\n500 {level} 0\n1000 {level} 0\n2000 {level} 0\n"
 }
 
@@ -324,7 +324,7 @@ test "a file that may say it's corrected isn't corrected on a guess" with scenar
 test "a clear mark says whether a calibrated file gets its correction" with scenarios {
   with_workshop(() => {
     files = [
-      flat_under("Serial: 1\nCalibrated: yes\nCorrected: yes", 4),
+      flat_under("Serial: 1\nCalibrated: yes\nCorrected: yes", "4"),
       flat_under("Serial: 2\nReference subtracted\nCorrected: no"),
     ]
     expect run_on(files)
@@ -406,6 +406,10 @@ test "a mistake in the models stops the run before it writes" with scenarios {
       (
         model_file("K2", "500 2000 0.5"),
         "line 3: expected two frequencies, a tolerance of 0 to 1000 dB, and 0 to 180 degrees",
+      ),
+      (
+        model_file("K2", "500 1000 0.5 10\n1001 2000 0.5 10"),
+        "line 4: the band has to start where the one before it ends",
       ),
     )
     write_models(
@@ -764,10 +768,10 @@ test "the end of a sentence doesn't pass for the corrected mark" with scenarios 
     files = [
       flat_under("Serial: 1\n# These levels have not been\n# corrected."),
       flat_under("Serial: 2\nNote: niveauerne er endnu ikke\nKorrigeret."),
-      flat_under("Serial: 3\n# These levels have been\n# corrected.\nCorrected: yes", 4),
-      flat_under("Serial: 4\n# Corrected", 4),
-      flat_under("Serial: 5\n* Already corrected.", 4),
-      flat_under("Serial: 6\nCorrected: yes.", 4),
+      flat_under("Serial: 3\n# These levels have been\n# corrected.\nCorrected: yes", "4"),
+      flat_under("Serial: 4\n# Corrected", "4"),
+      flat_under("Serial: 5\n* Already corrected.", "4"),
+      flat_under("Serial: 6\nCorrected: yes.", "4"),
       flat_under("Serial: 7\nUncorrected."),
       flat_under("Serial: 8"),
     ]
@@ -835,5 +839,130 @@ test "a note with quotes in it is skipped, if it leaves no cell open" with scena
     expect run.stdout == "3 pairs, 2 microphones unpaired, 1 file set aside\n"
     expect read_file("out/pairs.csv")
       == "{heading}301,302,1.000,500\n102,103,0.200,500\n201,202,1.000,500\n"
+  })
+}
+
+// Rig E reads 1 dB too high.
+const rig_e = "Rig: E\n100 1\n9000 1\n"
+
+// What a run's files hold.
+data Inputs {
+  tolerance: Text = "500 2000 0.5\n",
+  rigs: List<Text> = [rig_e],
+  models: List<Text> = [],
+  measurements: List<Text> = [],
+}
+
+// The machine starts with tolerance.txt and the folders rigs, models and day, whose files are named
+// 0.txt, 1.txt and so on.
+fn with_inputs(inputs: Inputs, scene: fn()) {
+  scenarios.run(main, autostart: false, () => {
+    write_file("tolerance.txt", inputs.tolerance)
+    write_folder("rigs", inputs.rigs)
+    write_folder("models", inputs.models)
+    write_folder("day", inputs.measurements)
+    scene()
+  })
+}
+
+fn write_folder(folder: Str, files: [Text]) {
+  for index, text in files { write_file("{folder}/{index}.txt", text) }
+}
+
+const by_tolerance = "-t tolerance.txt -c rigs"
+
+// Microphones that are flat at these levels, with a tolerance of 1 dB.
+fn stock_of(microphones: [(Str, Str)]) -> Inputs {
+  Inputs {
+    tolerance: "500 2000 1\n",
+    measurements: microphones.map(((serial, level)) => flat_under("Serial: {serial}", level)),
+  }
+}
+
+test "the hardest to match comes first, and later runs that stop leave its results alone"
+    with scenarios {
+  with_inputs(
+    stock_of([("1", "5"), ("2", "5.1"), ("3", "5.9"), ("4", "5.2"), ("5", "6.9")]),
+    () => {
+      expect run_command("{by_tolerance} -o out day")
+        == CommandResult { stdout: "2 pairs, 1 microphone unpaired, 0 files set aside\n" }
+      expect read_file("out/pairs.csv") == "{heading}5,3,0.000,500\n1,2,0.900,500\n"
+      names = ["pairs", "unpaired", "set-aside"].map(list => "out/{list}.csv")
+        + List.filled_by(5, at => "out/calibration/{at + 1}.txt")
+      results = names.map(name => read_file(name))
+
+      expect run_command("{by_tolerance} -o next --keep out/pairs.csv day/4.txt") == failure(
+        2,
+        "out/pairs.csv: line 2: can't keep 5 and 3 as a pair: there is no usable file for 3",
+      )
+      expect run_command("{by_tolerance} -o out day/0.txt day/1.txt")
+        == failure(3, "out already exists; name a new folder")
+      for at, name in names { expect read_file(name) == try results[at] }
+    },
+  )
+}
+
+test "a peak is only seen if the grid is fine enough" with scenarios {
+  inputs = Inputs {
+    tolerance: "500 2000 0\n",
+    rigs: [rig_e, "Målestand: Vest\r\n100;-2,5\r\n9000;-2,5\r\n"],
+    measurements: [
+      "Serial: 1\nRig: E\n0 -99 0\n250 1 0\n4000 5 0\n",
+      "Serienummer: 2\r\nMålestand: Vest\r\n2000;0,5;0\r\n1414;6,5;0\r\n1000;-0,5;0\r\n500;-1,5;0\r\n",
+    ],
+  }
+
+  with_inputs(inputs, () => {
+    expect run_command("{by_tolerance} --points-per-octave 1 -o out day")
+      == CommandResult { stdout: "1 pair, 0 microphones unpaired, 0 files set aside\n" }
+    expect run_command("{by_tolerance} -o fine day")
+      == CommandResult { stdout: "0 pairs, 2 microphones unpaired, 0 files set aside\n" }
+  })
+}
+
+fn unclear_mark(line: Int) -> Text {
+  "line {line}: can't tell if the file is corrected; write 'Corrected: yes' or 'Corrected: no'"
+}
+
+test "each file's own header says whether it's corrected, raw or set aside" with scenarios {
+  measurements = [
+    flat_under("Serial: 1\nCalibrated:,yes,JH"),
+    flat_under("Serial: 2\nCorrected: yes\nCorrected,no", "4"),
+    flat_under("Serial: 3\nCorrected: no\nNo correction applied", "15"),
+    "Serial: 4\nKorrigeret\n500 14 0\n1000 14 0\n2000 14 0\n",
+    flat_under("Serial: 5\nCorrected:,yes,", "25"),
+    flat_under("Serial: 6\nCorrected: no\nCorrection applied", "25"),
+    flat_under("Serial: 4 redo", "15").replace("\n", "\r"),
+  ]
+  with_inputs(Inputs { measurements }, () => {
+    expect run_command("{by_tolerance} -o out day")
+      == setting_aside("2 pairs, 0 microphones unpaired, 3 files set aside", [
+        (4, unclear_mark(2)),
+        (5, "line 3: this seems to say that the file is corrected, but its mark says no"),
+        (6, "line 1: the name has a tab or a control character in it"),
+      ])
+    expect read_file("out/pairs.csv") == "{heading}1,2,0.500,500\n3,4,0.500,500\n"
+  })
+}
+
+test "a short correction and a copy of one are reported, but a subfolder isn't" with scenarios {
+  reference = "Rig: N\nSerial: 4191\n100 5 0\n9000 5 0\n"
+  inputs = Inputs {
+    rigs: [rig_e, reference, "Rig: S\n100 1\n1900 1\n"],
+    measurements: [
+      flat_under("Serial: 1"),
+      flat_under("Serial: 2"),
+      "Serial: 3\nRig: S\n500 5 0\n1000 5 0\n2000 5 0\n",
+      reference,
+    ],
+  }
+
+  with_inputs(inputs, () => {
+    write_file("day/redo/1.txt", flat_under("Serial: 2", "9"))
+    expect run_command("{by_tolerance} -o out day")
+      == setting_aside("1 pair, 0 microphones unpaired, 2 files set aside", [
+        (2, "the rig's correction doesn't reach 2000 Hz"),
+        (3, "this is one of the rigs' corrections"),
+      ])
   })
 }
