@@ -2,7 +2,7 @@
 // model's limit on sensitivity.
 import unicode
 import ./grid { Limit }
-import ./sheet { Line, Sheet, parse_number }
+import ./sheet { Line, Sheet, parse_number, without_comment_marks }
 
 // A serial number, or a rig's or a model's name. Compare names by their keys, which ignore case and
 // how wide the spaces are.
@@ -22,7 +22,7 @@ fn Name.first_word(self, sheet: Sheet) -> Name {
 }
 
 fn first_word_of(text: Str) -> Name {
-  words = unicode.split_where(text, ends_word).map(word => word.trim_chars(padding))
+  words = unicode.split_where(text, ends_word).map(word => unpadded(word))
   Name(words.first_where(word => not word.is_empty()) else "")
 }
 
@@ -32,7 +32,7 @@ fn Name.is_printable(self) -> Bool {
 
 // Reads a serial number that stands by itself, by the same rules as on a Serial line.
 pub fn parse_serial(text: Str) -> Name? {
-  serial = Name(text.trim_chars(name_padding))
+  serial = Name(unpadded(text))
   is_one_word = not serial.key.is_empty() and first_word_of(serial.text).key == serial.key
   if is_one_word and serial.is_printable() { serial } else { none }
 }
@@ -169,7 +169,7 @@ fn sensitivity_on(line: Line) -> Limit? {
 fn limit_in(value: Str) -> Limit? {
   // Without its comma, ",5" would be ten times as loose.
   if value.starts_with(",") { return none }
-  number = key_of(value.trim_chars(name_padding))
+  number = key_of(unpadded(value))
   grid.limit_of(try parse_number(number.trim_suffix("db").trim()))
 }
 
@@ -262,13 +262,9 @@ const calibrated_labels = [
   "reference fratrukket",
 ]
 
-// A label is still alone on its line if a spreadsheet has filled out the row.
-const row_fill = ascii_set(";\t \"")
-
 fn says_calibrated(line: Line) -> Bool {
-  // No label or yes has a comma in it, so here a comma separates cells as a semicolon does.
-  cells = line.text.replace(",", ";")
-  entry = entry_on(Line { ..line, text: cells.trim().trim_chars(row_fill) })
+  // None of these labels has a comma in it, and nor has a yes.
+  entry = entry_across_commas(line)
   if not calibrated_labels.has(key_of(entry.label)) { return false }
   answer = entry.value else return true
   yes_or_no(as_label(answer)) == true
@@ -305,18 +301,35 @@ fn ends_with_denial(words: [Str]) -> Bool {
 }
 
 const separators = ascii_set(":=;\t")
-const padding = ascii_set(":=;\t \"")
+
+// What may stand around a label or a value. A spreadsheet adds quotes, and fills out short rows.
+const padding = ascii_set(":=;\t \",")
+
+fn unpadded(text: Str) -> Str { text.trim_chars(padding) }
+
+// An entry keeps its commas, or the blank answer in `Corrected,,` would pass for a label by itself.
+const padding_but_commas = padding.without(",")
+
+// Likewise, a label that has only empty cells after it stands by itself, but `Calibrated:` doesn't.
+const padding_but_colons = padding.without(":=")
 
 // The value is none if the line has no separator, and empty if it was left blank.
 data Entry { label: Text, value: Text? }
 
-fn entry_on(line: Line) -> Entry {
-  whole = line.without_comment_marks()
-  text = whole.trim().trim_chars(padding)
+fn entry_on(line: Line) -> Entry { entry_in(line.text) }
+
+// Reads the line as a spreadsheet's row, where a comma ends a cell as a semicolon does.
+fn entry_across_commas(line: Line) -> Entry {
+  entry_in(line.text.trim().trim_chars(padding_but_colons).replace(",", ";"))
+}
+
+fn entry_in(line: Str) -> Entry {
+  whole = without_comment_marks(line)
+  text = whole.trim().trim_chars(padding_but_commas)
   if whole.find_in(separators) is none { return Entry { label: as_label(text), value: none } }
 
   end = text.find_in(separators) else text.size
-  Entry { label: as_label(text[..end]), value: Text(text[end..].trim_chars(padding)) }
+  Entry { label: as_label(text[..end]), value: Text(text[end..].trim_chars(padding_but_commas)) }
 }
 
 pub fn value_on(line: Line, field: Field) -> Text? {
@@ -324,14 +337,10 @@ pub fn value_on(line: Line, field: Field) -> Text? {
   if field_called(entry.label) == field { entry.value } else { none }
 }
 
-// A spreadsheet fills out a row with commas. They aren't padding for a mark, or a blank answer
-// would mean yes.
-const name_padding = ascii_set_where(c => padding.has(c) or c == ',')
-
 fn name_on(line: Line, field: Field) -> Name? {
   entry = entry_on(line)
   if field_called(entry.label) != field { return none }
-  name = Name((try entry.value).trim_chars(name_padding))
+  name = Name(unpadded(try entry.value))
 
   // S/N also stands for signal to noise.
   if entry.label == "s/n" and starts_with_decibels(name.key) { return none }
@@ -343,4 +352,6 @@ fn starts_with_decibels(key: Str) -> Bool {
   parse_number(number.trim()) is not none
 }
 
-fn as_label(text: Str) -> Text { unicode.name_key(text.trim_chars(padding).trim_suffix(".")) }
+fn as_label(text: Str) -> Text {
+  unicode.name_key(text.trim_chars(padding_but_commas).trim_suffix("."))
+}

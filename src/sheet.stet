@@ -71,9 +71,7 @@ fn Sheet.lacks_first_cell(self, line: Line) -> Bool {
 
 fn cell_count(row: Str) -> Int? { (try split_cells(row)).numbers.size }
 
-pub fn Line.without_comment_marks(self) -> Str {
-  @text[@text.skip(0, comment_marks)..].trim_start()
-}
+pub fn without_comment_marks(line: Str) -> Str { line[line.skip(0, comment_marks)..].trim_start() }
 
 // A file has to keep to one decimal mark. Otherwise "1.000" among commas, which is a thousand in
 // Danish, would be read as one.
