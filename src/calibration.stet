@@ -1,5 +1,6 @@
 // Turns one rig's measurement into a corrected curve on the grid where it will be compared.
 import ./catalog { Criteria }
+import ./corrected_mark
 import ./curve { Curve, Frequency, Level, Reading }
 import ./grid { Grid }
 import ./header { Name }
@@ -41,7 +42,7 @@ pub Uncalibrated is Shown {
 pub fn Measurement.read(sheet: Sheet) -> Measurement {
   // The mark that `calibrate` goes by is the one in this file's header, beside these readings.
   claim if succeeds {
-    result.is_corrected == header.is_corrected(sheet)
+    result.is_corrected == corrected_mark.is_corrected(sheet)
       and result.serial == header.required_name(sheet, :serial)
       and result.rig == header.optional_name(sheet, :rig)
       and result.response == response.read_measured(sheet)
@@ -50,7 +51,7 @@ pub fn Measurement.read(sheet: Sheet) -> Measurement {
   Measurement {
     serial: header.required_name(sheet, :serial),
     rig: header.optional_name(sheet, :rig),
-    is_corrected: header.is_corrected(sheet),
+    is_corrected: corrected_mark.is_corrected(sheet),
     response: response.read_measured(sheet),
   }
 }

@@ -1,5 +1,4 @@
-// Reads which microphone, rig and model a file is for, whether it's already corrected, and a
-// model's limit on sensitivity.
+// Reads which microphone, rig and model a file is for, and a model's limit on sensitivity.
 import unicode
 import ./grid { Limit }
 import ./sheet { Line, Sheet, parse_number, without_comment_marks }
@@ -10,8 +9,6 @@ pub type Name { pub readonly text: Text, pub readonly key: Text }
   claim @key == key_of(@text)
 
 pub fn Name.new(text: Str) -> Name { Name { text, key: key_of(text) } }
-
-fn key_of(text: Str) -> Text { unicode.name_key(unicode.words(text).join(" ")) }
 
 // A word loses its own padding too, such as the closing quote in `"7" redo`.
 fn Name.first_word(self, sheet: Sheet) -> Name {
@@ -57,21 +54,6 @@ table field_called(label: Str) -> Field? {
   "sensitivity" or "følsomhed"       => :sensitivity
   else                               => none
 }
-
-table yes_or_no(answer: Str) -> Bool? {
-  "yes" or "ja" or "true" or "1"  => true
-  "no" or "nej" or "false" or "0" => false
-  else                            => none
-}
-
-// The labels of the corrected mark, and what each means when it stands on a line by itself.
-table mark_called(label: Str) -> Bool? {
-  "corrected" or "already corrected" or "korrigeret" or "allerede korrigeret" => true
-  "uncorrected" or "not corrected" or "ukorrigeret" or "ikke korrigeret" => false
-  else => none
-}
-
-const correction_stems = ["correct", "korrig", "korrekt"]
 
 pub type BadHeader =
   | missing(Field)
@@ -173,133 +155,6 @@ fn limit_in(value: Str) -> Limit? {
   grid.limit_of(try parse_number(number.trim_suffix("db").trim()))
 }
 
-pub fn is_corrected(sheet: Sheet) -> Bool {
-  // No mark is overruled or overlooked, wherever it stands, and none is unclear.
-  claim if succeeds {
-    every line in sheet.header { mark_on(line) is none or mark_on(line) == result }
-  }
-
-  // Only a mark makes a file corrected. Without one, no line may so much as hint at a correction.
-  claim if succeeds {
-    (any line in sheet.header { mark_on(line) == result })
-      or (not result and every line in sheet.header { not hints_at_correction(line) })
-  }
-
-  // Whatever its marks are, a file isn't passed on for correction if a line says that that's done.
-  claim if succeeds and not result {
-    every line in sheet.header { not seems_corrected(line) }
-  }
-
-  // A file is only refused for a mark that's unclear, marks that disagree, a no that another line
-  // disputes, or a hint with no mark.
-  claim if every line in sheet.header { mark_on(line) succeeds } {
-    spec says_yes = any line in sheet.header { mark_on(line) == true }
-    spec says_no = any line in sheet.header { mark_on(line) == false }
-    spec has_hint = any line in sheet.header { hints_at_correction(line) }
-    spec is_disputed = any line in sheet.header { seems_corrected(line) }
-    fails == if says_yes { says_no } else if says_no { is_disputed } else { has_hint }
-  }
-
-  var found: Bool? = none
-  for at, line in sheet.header {
-    invariant every i in 0..at {
-      mark_on(sheet.header[i]) returns seen and (seen is none or seen == found)
-    }
-
-    invariant found is none
-      or any i in 0..at { mark_on(sheet.header[i]) returns seen and seen == found }
-
-    mark = mark_on(line) else continue
-    if found == (not mark) { fail BadHeader.contradiction(line.number, :corrected) }
-    found = mark
-  }
-
-  // Whoever corrects a file may add a note, and leave the rig's no as it was.
-  if found == false and sheet.header.first_where(seems_corrected) is some(line) {
-    fail BadHeader.disputed_no(line.number)
-  }
-
-  if found is some(mark) { return mark }
-
-  // This may be a mark in words that we don't know, and a wrong guess would correct the file twice.
-  if sheet.header.first_where(hints_at_correction) is some(line) {
-    fail BadHeader.unclear_mark(line.number)
-  }
-
-  false
-}
-
-fn mark_on(line: Line) -> Bool? {
-  entry = entry_on(line)
-  mark = try mark_called(entry.label)
-  if may_end_sentence(line, entry) { return none }
-  answer = entry.value else return mark
-
-  // The answer to "Not corrected:" could be read either way, and a blank one is neither yes nor no.
-  if mark and yes_or_no(as_label(answer)) is some(is_yes) { return is_yes }
-  fail BadHeader.unclear_mark(line.number)
-}
-
-// The line above "corrected." may be "These levels have not been".
-fn may_end_sentence(line: Line, entry: Entry) -> Bool {
-  entry.label is "corrected" | "korrigeret" and entry.value is none and line.text.has('.')
-}
-
-fn hints_at_correction(line: Line) -> Bool { mentions_correction(line) or says_calibrated(line) }
-
-fn mentions_correction(line: Line) -> Bool {
-  text = line.text.lower_ascii()
-  correction_stems.any(stem => text.contains(stem))
-}
-
-// These could be about the file or about its rig, so they're no mark.
-const calibrated_labels = [
-  "calibrated",
-  "kalibreret",
-  "compensated",
-  "kompenseret",
-  "reference subtracted",
-  "reference fratrukket",
-]
-
-fn says_calibrated(line: Line) -> Bool {
-  // None of these labels has a comma in it, and nor has a yes.
-  entry = entry_across_commas(line)
-  if not calibrated_labels.has(key_of(entry.label)) { return false }
-  answer = entry.value else return true
-  yes_or_no(as_label(answer)) == true
-}
-
-const correction_nouns = ["correction", "korrektion", "korrigering"]
-const done_words = ["applied", "subtracted", "done", "anvendt", "udført", "trukket", "fratrukket"]
-const denials = ["not", "not yet", "not been", "to be", "no correction", "ikke", "ingen korrektion"]
-
-// Whether a line says, in its own words, that the correction has been made.
-fn seems_corrected(line: Line) -> Bool { mentions_correction(line) and says_done(line.text) }
-
-fn says_done(text: Str) -> Bool {
-  lower = unicode.lower(text)
-  words = unicode
-    .split_where(lower, c => not (unicode.is_letter(c) or c.is_digit()))
-    .filter(word => not word.is_empty())
-  for at, word in words {
-    answer = if at + 2 == words.size { yes_or_no(words[at + 1]) } else { none }
-    if answer == true and correction_nouns.any(noun => word.ends_with(noun)) { return true }
-    if means_done(word) and answer != false and not ends_with_denial(words[..at]) { return true }
-  }
-
-  false
-}
-
-fn means_done(word: Str) -> Bool {
-  if word.contains("uncorrected") or word.contains("ukorrigeret") { return false }
-  word.contains("corrected") or word.contains("korrigeret") or done_words.has(word)
-}
-
-fn ends_with_denial(words: [Str]) -> Bool {
-  [1, 2].any(count => denials.has(words.last_items(count).join(" ")))
-}
-
 const separators = ascii_set(":=;\t")
 
 // What may stand around a label or a value. A spreadsheet adds quotes, and fills out short rows.
@@ -314,12 +169,12 @@ const padding_but_commas = padding.without(",")
 const padding_but_colons = padding.without(":=")
 
 // The value is none if the line has no separator, and empty if it was left blank.
-data Entry { label: Text, value: Text? }
+pub data Entry { label: Text, value: Text? }
 
-fn entry_on(line: Line) -> Entry { entry_in(line.text) }
+pub fn entry_on(line: Line) -> Entry { entry_in(line.text) }
 
 // Reads the line as a spreadsheet's row, where a comma ends a cell as a semicolon does.
-fn entry_across_commas(line: Line) -> Entry {
+pub fn entry_across_commas(line: Line) -> Entry {
   entry_in(line.text.trim().trim_chars(padding_but_colons).replace(",", ";"))
 }
 
@@ -352,6 +207,9 @@ fn starts_with_decibels(key: Str) -> Bool {
   parse_number(number.trim()) is not none
 }
 
-fn as_label(text: Str) -> Text {
+pub fn as_label(text: Str) -> Text {
   unicode.name_key(text.trim_chars(padding_but_commas).trim_suffix("."))
 }
+
+// Two texts have the same key if they differ only in case, or in how wide their spaces are.
+pub fn key_of(text: Str) -> Text { unicode.name_key(unicode.words(text).join(" ")) }
