@@ -1,6 +1,5 @@
-// Reads which microphone, rig and model a file is for, and a model's limit on sensitivity.
+// Reads which microphone, rig and model a file is for.
 import unicode
-import ./grid { Limit }
 import ./sheet { Line, Sheet, parse_number, without_comment_marks }
 
 // A serial number, or a rig's or a model's name. Compare names by their keys, which ignore case and
@@ -120,47 +119,12 @@ pub fn serial_keys(sheet: Sheet) -> List<Text> {
     + sheet.body.filter_map(line => name_on(line, :serial)?.first_word(sheet).key)
 }
 
-// The most that two microphones of a model may differ by at 1000 Hz.
-pub fn sensitivity(sheet: Sheet) -> Limit {
-  // Some line gives this limit, and none gives another.
-  claim if succeeds {
-    (any line in sheet.header { sensitivity_on(line) == result }) and every line in sheet.header {
-      sensitivity_on(line) is none or sensitivity_on(line) == result
-    }
-  }
-
-  var found: Limit? = none
-  for at, line in sheet.header {
-    invariant every i in 0..at {
-      sensitivity_on(sheet.header[i]) returns seen and (seen is none or seen == found)
-    }
-
-    limit = sensitivity_on(line) else continue
-    if found is none { found = limit }
-    if found != limit { fail BadHeader.contradiction(line.number, :sensitivity) }
-  }
-
-  found else fail BadHeader.missing(:sensitivity)
-}
-
-fn sensitivity_on(line: Line) -> Limit? {
-  value = try value_on(line, :sensitivity)
-  limit_in(value) else fail BadHeader.not_a_limit(line.number)
-}
-
-fn limit_in(value: Str) -> Limit? {
-  // Without its comma, ",5" would be ten times as loose.
-  if value.starts_with(",") { return none }
-  number = key_of(unpadded(value))
-  grid.limit_of(try parse_number(number.trim_suffix("db").trim()))
-}
-
 const separators = ascii_set(":=;\t")
 
 // What may stand around a label or a value. A spreadsheet adds quotes, and fills out short rows.
 const padding = ascii_set(":=;\t \",")
 
-fn unpadded(text: Str) -> Str { text.trim_chars(padding) }
+pub fn unpadded(text: Str) -> Str { text.trim_chars(padding) }
 
 // An entry keeps its commas, or the blank answer in `Corrected,,` would pass for a label by itself.
 const padding_but_commas = padding.without(",")

@@ -2,6 +2,7 @@
 import ./curve { Frequency }
 import ./grid { Grid, Limit, PointsPerOctave }
 import ./header { Name }
+import ./sensitivity
 import ./sheet { Line, Sheet }
 
 // Sensitivity is the level at this frequency, and responses are compared relative to it.
@@ -27,16 +28,16 @@ pub fn Model.read(sheet: Sheet, points_per_octave: PointsPerOctave) -> Model {
   // The name and all the limits are this file's.
   claim if succeeds {
     result.name == header.required_name(sheet, :model)
-      and result.sensitivity == header.sensitivity(sheet)
+      and result.sensitivity == sensitivity.read(sheet)
       and result.points == grid.from_tolerance(tolerance_in(sheet), points_per_octave, :with_phase)
   }
 
   name = header.required_name(sheet, :model)
-  sensitivity = header.sensitivity(sheet)
+  sensitivity_limit = sensitivity.read(sheet)
   points = grid.from_tolerance(tolerance_in(sheet), points_per_octave, :with_phase)
   reference = points.find_where(point => point.frequency == reference_frequency)
     else fail NoReference {}
-  Model { name, sensitivity, points, reference }
+  Model { name, sensitivity: sensitivity_limit, points, reference }
 }
 
 // Any other header line stays, and is refused as it is in a tolerance.
