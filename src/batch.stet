@@ -1,7 +1,7 @@
 // Collects one run's files: the rigs' corrections, and a calibration for each microphone.
 import ./calibration { Calibration, Corrections, Measurement }
 import ./catalog { Catalog }
-import ./header { Name }
+import ./names { Name }
 import ./response
 import ./sheet { Sheet }
 
@@ -30,16 +30,16 @@ pub type Batch {
 
   // No other file, even a damaged one, has its serial number.
   claim every i, sheet in @sheets {
-    every key in header.serial_keys(sheet) {
+    every key in names.serial_keys(sheet) {
       @first_files.has(key) and every j in 0..i {
-        if header.serial_keys(@sheets[j]).has(key) { not @accepted.has(key) }
+        if names.serial_keys(@sheets[j]).has(key) { not @accepted.has(key) }
       }
     }
   }
 
   // A serial number only counts as taken if a file had it.
   claim every key, _ in @first_files {
-    any sheet in @sheets { header.serial_keys(sheet).has(key) }
+    any sheet in @sheets { names.serial_keys(sheet).has(key) }
   }
 
 spec fn is_made_from(
@@ -81,15 +81,15 @@ pub fn Batch.add_correction(edit self, sheet: Sheet) {
 
   // A correction is kept under the name of its own rig, and replaces no other.
   claim if succeeds {
-    @corrections.get(header.required_name(sheet, :rig).key) == response.read_correction(sheet)
+    @corrections.get(names.required_name(sheet, :rig).key) == response.read_correction(sheet)
   }
 
   claim every key, correction in old @corrections { @corrections.get(key) == correction }
   claim every key, _ in @corrections {
-    (old @corrections).has(key) or key == header.required_name(sheet, :rig).key
+    (old @corrections).has(key) or key == names.required_name(sheet, :rig).key
   }
 
-  rig = header.required_name(sheet, :rig)
+  rig = names.required_name(sheet, :rig)
   if @corrections.has(rig.key) { fail Refusal.second_correction(rig) }
   @corrections[rig.key] = response.read_correction(sheet)
   @correction_sheets.push(sheet)
@@ -115,7 +115,7 @@ pub fn Batch.add_measurement(edit self, file: Str, sheet: Sheet) {
 
   // It leaves the other serial numbers' microphones as they were.
   claim every key, microphone in old @accepted {
-    header.serial_keys(sheet).has(key) or @accepted.get(key) == microphone
+    names.serial_keys(sheet).has(key) or @accepted.get(key) == microphone
   }
 
   @accept(file, sheet) catch e { @set_aside.push(SetAside { file, reason: "{e}" }) }
@@ -125,7 +125,7 @@ fn Batch.accept(edit self, file: Str, sheet: Sheet) {
   @sheets = proof_only(@sheets + [sheet])
 
   // Nothing says which of two files is right, so neither is used, even if one of them is damaged.
-  keys = header.serial_keys(sheet)
+  keys = names.serial_keys(sheet)
   repeated = keys.filter(key => @first_files.has(key))
   for at, key in keys {
     invariant every earlier, _ in old @first_files { @first_files.has(earlier) }
@@ -138,7 +138,7 @@ fn Batch.accept(edit self, file: Str, sheet: Sheet) {
     }
   }
 
-  serial = header.required_name(sheet, :serial)
+  serial = names.required_name(sheet, :serial)
   if repeated.has(serial.key) { fail Refusal.same_serial(@first_files[serial.key]) }
   if @correction_sheets.has(sheet) { fail Refusal.is_correction }
   criteria = @catalog.criteria_for(sheet)
@@ -149,7 +149,7 @@ fn Batch.accept(edit self, file: Str, sheet: Sheet) {
 
 // Whether any measurement has this serial number, however damaged it is.
 pub spec fn Batch.was_given(self, serial: Name) -> Bool {
-  any sheet in @sheets { header.serial_keys(sheet).has(serial.key) }
+  any sheet in @sheets { names.serial_keys(sheet).has(serial.key) }
 }
 
 pub fn Batch.has_file_for(self, serial: Name) -> Bool {

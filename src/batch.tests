@@ -1,6 +1,7 @@
 import ./curve
 import ./grid
 import ./model { Model }
+import ./header
 
 fn batch_of(files: [Str]) -> Batch {
   var batch = Batch(Catalog.of_tolerance(grid.from_tolerance(Sheet("500 1000 1"), 1)))

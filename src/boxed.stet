@@ -3,7 +3,7 @@ import ./batch { Batch }
 import ./calibration { Calibration }
 import ./catalog { Catalog }
 import ./comparison { is_match, margin_of, may_pair }
-import ./header { Name }
+import ./names { Name }
 import ./pairing { Pair, are_disjoint, are_sound, is_paired }
 import ./pairs_list { Row }
 

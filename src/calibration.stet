@@ -3,7 +3,7 @@ import ./catalog { Criteria }
 import ./corrected_mark
 import ./curve { Curve, Frequency, Level, Reading }
 import ./grid { Grid }
-import ./header { Name }
+import ./names { Name }
 import ./response
 import ./sheet { Sheet }
 
@@ -43,14 +43,14 @@ pub fn Measurement.read(sheet: Sheet) -> Measurement {
   // The mark that `calibrate` goes by is the one in this file's header, beside these readings.
   claim if succeeds {
     result.is_corrected == corrected_mark.is_corrected(sheet)
-      and result.serial == header.required_name(sheet, :serial)
-      and result.rig == header.optional_name(sheet, :rig)
+      and result.serial == names.required_name(sheet, :serial)
+      and result.rig == names.optional_name(sheet, :rig)
       and result.response == response.read_measured(sheet)
   }
 
   Measurement {
-    serial: header.required_name(sheet, :serial),
-    rig: header.optional_name(sheet, :rig),
+    serial: names.required_name(sheet, :serial),
+    rig: names.optional_name(sheet, :rig),
     is_corrected: corrected_mark.is_corrected(sheet),
     response: response.read_measured(sheet),
   }

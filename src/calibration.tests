@@ -1,3 +1,4 @@
+import ./header
 import ./model { Model }
 
 const octaves: Grid = [
@@ -123,5 +124,5 @@ test "no model's name makes a calibration file lose its mark, or its model" (nam
   criteria = model_called(name_from(name)) catch header.BadHeader(_) { return }
   first = calibrated("Serial: A1\nRig: East\n{sweep}", criteria)
   expect calibrated(first, criteria) == first
-  expect header.required_name(Sheet(first), :model) == criteria.model_name()
+  expect names.required_name(Sheet(first), :model) == criteria.model_name()
 }

@@ -1,7 +1,8 @@
 // What a run's microphones are judged by: one tolerance, or a data sheet for each model.
 import ./grid { Grid }
-import ./header { BadHeader, Name }
+import ./header { BadHeader }
 import ./model { Model }
+import ./names { Name }
 import ./sheet { Sheet }
 
 // What two microphones have to meet to be a pair.
@@ -82,16 +83,16 @@ pub fn Catalog.criteria_for(self, measurement: Sheet) -> read Criteria {
   // A model is for just the files that name it.
   claim if succeeds { @entries.has(result) }
   claim if succeeds and result is :model(model) {
-    header.required_name(measurement, :model) returns name and name.key == model.name.key
+    names.required_name(measurement, :model) returns name and name.key == model.name.key
   }
 
-  claim if header.required_name(measurement, :model) returns name {
+  claim if names.required_name(measurement, :model) returns name {
     every entry in @entries {
       if entry is :model(model) and model.name.key == name.key { succeeds and result == entry }
     }
   }
 
   if @entries is [:tolerance(_)] { return @entries[0] }
-  name = header.required_name(measurement, :model) catch e { fail BadModel.unnamed(e) }
+  name = names.required_name(measurement, :model) catch e { fail BadModel.unnamed(e) }
   @entries.first_where(entry => entry.is_for(name.key)) else fail BadModel.unknown(name)
 }

@@ -1,7 +1,8 @@
 // What a model's data sheet promises of a pair.
 import ./curve { Frequency }
 import ./grid { Grid, Limit, PointsPerOctave }
-import ./header { Name }
+import ./header
+import ./names { Name }
 import ./sensitivity
 import ./sheet { Line, Sheet }
 
@@ -27,12 +28,12 @@ pub NoReference is Shown {
 pub fn Model.read(sheet: Sheet, points_per_octave: PointsPerOctave) -> Model {
   // The name and all the limits are this file's.
   claim if succeeds {
-    result.name == header.required_name(sheet, :model)
+    result.name == names.required_name(sheet, :model)
       and result.sensitivity == sensitivity.read(sheet)
       and result.points == grid.from_tolerance(tolerance_in(sheet), points_per_octave, :with_phase)
   }
 
-  name = header.required_name(sheet, :model)
+  name = names.required_name(sheet, :model)
   sensitivity_limit = sensitivity.read(sheet)
   points = grid.from_tolerance(tolerance_in(sheet), points_per_octave, :with_phase)
   reference = points.find_where(point => point.frequency == reference_frequency)

@@ -1,6 +1,6 @@
 // Reads the serial numbers in an earlier run's list of pairs.
 import csv
-import ./header { Name }
+import ./names { Name }
 import ./sheet
 
 // `file` and `line` say where the row stands.
@@ -51,4 +51,4 @@ fn cells_on(text: Str, line: Size) -> List<Text>? {
   rows.first()
 }
 
-fn serial_in(cell: Str) -> Name? { header.parse_serial(csv.unescape_formula(cell.trim())) }
+fn serial_in(cell: Str) -> Name? { names.parse_serial(csv.unescape_formula(cell.trim())) }
