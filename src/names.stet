@@ -11,15 +11,8 @@ pub type Name { pub readonly text: Text, pub readonly key: Text }
 pub fn Name.new(text: Str) -> Name { Name { text, key: key_of(text) } }
 
 // A word loses its own padding too, such as the closing quote in `"7" redo`.
-fn Name.first_word(self, sheet: Sheet) -> Name {
-  // A file whose lines end in CR alone is read as one line, and is refused as unprintable.
-  if sheet.header.size + sheet.body.size == 1 and @text.has('\r') { return self }
-
-  first_word_of(@text)
-}
-
-fn first_word_of(text: Str) -> Name {
-  words = unicode.split_where(text, ends_word).map(word => unpadded(word))
+fn Name.first_word(self) -> Name {
+  words = unicode.split_where(@text, ends_word).map(word => unpadded(word))
   Name(words.first_where(word => not word.is_empty()) else "")
 }
 
@@ -30,7 +23,7 @@ fn Name.is_printable(self) -> Bool {
 // Reads a serial number that stands by itself, by the same rules as on a Serial line.
 pub fn parse_serial(text: Str) -> Name? {
   serial = Name(unpadded(text))
-  is_one_word = not serial.key.is_empty() and first_word_of(serial.text).key == serial.key
+  is_one_word = not serial.key.is_empty() and serial.first_word().key == serial.key
   if is_one_word and serial.is_printable() { serial } else { none }
 }
 
@@ -48,13 +41,14 @@ pub fn optional_name(sheet: Sheet, field: Field) -> Name? {
   }
 
   claim if succeeds and field == :serial and result is some(serial) {
-    serial.key == serial.first_word(sheet).key
+    serial.key == serial.first_word().key
   }
 
   var found: Name? = none
   for line in sheet.header {
     name = name_on(line, field) else continue
-    if field == :serial and name.first_word(sheet).key != name.key {
+    if runs_past_line_end(name, sheet) { fail BadHeader.unprintable(line.number) }
+    if field == :serial and name.first_word().key != name.key {
       fail BadHeader.not_one_word(line.number)
     }
 
@@ -70,13 +64,28 @@ pub fn optional_name(sheet: Sheet, field: Field) -> Name? {
 // with a note after it.
 pub fn serial_keys(sheet: Sheet) -> List<Text> {
   claim every line in sheet.header + sheet.body {
-    if name_on(line, :serial) is some(serial) { result.has(serial.first_word(sheet).key) }
+    if name_on(line, :serial) is some(serial) {
+      result.has(
+        if runs_past_line_end(serial, sheet) { serial.key } else { serial.first_word().key }
+      )
+    }
   }
 
   claim if required_name(sheet, :serial) returns serial { result.has(serial.key) }
 
-  sheet.header.filter_map(line => name_on(line, :serial)?.first_word(sheet).key)
-    + sheet.body.filter_map(line => name_on(line, :serial)?.first_word(sheet).key)
+  sheet.header.filter_map(line => serial_key_on(line, sheet))
+    + sheet.body.filter_map(line => serial_key_on(line, sheet))
+}
+
+// A serial number that can't be read isn't cut down to one that another file may have.
+fn serial_key_on(line: Line, sheet: Sheet) -> Text? {
+  serial = try name_on(line, :serial)
+  if runs_past_line_end(serial, sheet) { serial.key } else { serial.first_word().key }
+}
+
+// A file whose lines end in CR alone is read as one line, so a name takes in the lines below it.
+fn runs_past_line_end(name: Name, sheet: Sheet) -> Bool {
+  sheet.header.size + sheet.body.size == 1 and name.text.has('\r')
 }
 
 fn name_on(line: Line, field: Field) -> Name? {
