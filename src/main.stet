@@ -4,9 +4,9 @@ import file_trees
 import io
 import system
 import ./batch { Batch }
-import ./boxed
 import ./catalog { Catalog }
 import ./grid
+import ./keeping
 import ./model { Model }
 import ./pairing
 import ./pairs_list
@@ -40,7 +40,7 @@ Options is cli.Cli {
 claim before save_results(_, files) {
   last read_batch returned collected
     and last read_lists returned listed
-    and last boxed.kept_pairs(rows, stock, source) returned found
+    and last keeping.kept_pairs(rows, stock, source) returned found
     and last pairing.pick_by_model(microphones, used, kept) returned groups
     and rows == listed
     and stock == microphones
@@ -51,7 +51,7 @@ claim before save_results(_, files) {
     and files == report.files(collected, microphones, groups)
 }
 
-// No box is split or forgotten: if any measurement has one of a listed pair's serial numbers,
+// No listed pair is split or forgotten: if any measurement has one of its serial numbers,
 // whether it's used or set aside, then only results that have that pair are saved.
 claim before save_results(_, _) {
   last read_batch returned collected
@@ -60,7 +60,7 @@ claim before save_results(_, _) {
     and every row in listed {
       if collected.was_given(row.first) or collected.was_given(row.second) {
         any group in groups {
-          any pair in group.picks.pairs { boxed.joins(pair, row.first, row.second) }
+          any pair in group.picks.pairs { keeping.joins(pair, row.first, row.second) }
         }
       }
     }
@@ -242,7 +242,7 @@ fn main() -> u8 {
   }
 
   microphones = collected.microphones()
-  kept = boxed.kept_pairs(listed, microphones, collected) catch e { return complain(2, "{e}") }
+  kept = keeping.kept_pairs(listed, microphones, collected) catch e { return complain(2, "{e}") }
 
   groups = pairing.pick_by_model(microphones, collected.catalog, kept)
   save_results(options.out.path(), report.files(collected, microphones, groups)) catch e {

@@ -91,9 +91,8 @@ fn pick_around(kept: [Pair], microphones: [Calibration], criteria: Criteria) -> 
     result.has(microphone.serial.key) == (microphone.model == criteria.model_name())
   }
 
-  boxed = kept_under(criteria, kept)
   fresh = pick(on_offer(criteria, microphones, kept), criteria)
-  Picks { pairs: boxed + fresh.pairs, unpaired: fresh.unpaired }
+  Picks { pairs: kept_under(criteria, kept) + fresh.pairs, unpaired: fresh.unpaired }
 }
 
 fn kept_under(criteria: Criteria, kept: [Pair]) -> List<Pair> {
@@ -119,9 +118,9 @@ fn on_offer(criteria: Criteria, microphones: [Calibration], kept: [Pair]) -> Lis
   }
 
   name = criteria.model_name()
-  boxed = Set.of(kept.flat_map(pair => [pair.first.serial.key, pair.second.serial.key]))
+  kept_keys = Set.of(kept.flat_map(pair => [pair.first.serial.key, pair.second.serial.key]))
   microphones.filter(
-    microphone => microphone.model == name and not boxed.has(microphone.serial.key)
+    microphone => microphone.model == name and not kept_keys.has(microphone.serial.key)
   )
 }
 

@@ -1,9 +1,9 @@
 import random
 import ./batch { Batch }
-import ./boxed
 import ./catalog { Catalog }
 import ./curve { Decibels }
 import ./grid
+import ./keeping
 import ./model { Model }
 import ./pairs_list
 import ./sheet { Sheet }
@@ -163,7 +163,7 @@ fn groups_of(
   lines = keep.map(((first, second)) => "{first},{second}\n")
   listed = pairs_list.read("list", "first,second\n{lines.join("")}")
   stock = collected.microphones()
-  pick_by_model(stock, catalog, boxed.kept_pairs(listed, stock, collected))
+  pick_by_model(stock, catalog, keeping.kept_pairs(listed, stock, collected))
 }
 
 const like_a = "Sensitivity: 1\n500 2000 2 10"

@@ -1,4 +1,4 @@
-// Finds the pairs that earlier lists have, and that are still in stock.
+// Finds the pairs to keep: those that earlier lists have, and that haven't been sold.
 import ./batch { Batch }
 import ./calibration { Calibration }
 import ./catalog { Catalog }
@@ -35,7 +35,7 @@ pub Unkeepable is Shown {
   }
 }
 
-// A boxed pair that can't be sold as a pair fails the run, since leaving it out would split it.
+// A listed pair that can't be sold as a pair fails the run, since leaving it out would split it.
 pub fn kept_pairs(rows: [Row], microphones: [Calibration], collected: Batch) -> List<Pair> {
   proved require calibration.have_distinct_serials(microphones)
   proved require every microphone in microphones { collected.was_given(microphone.serial) }
@@ -72,23 +72,23 @@ pub fn kept_pairs(rows: [Row], microphones: [Calibration], collected: Batch) -> 
   }
 
   stock = Map.of(microphones, microphone => (microphone.serial.key, microphone))
-  var boxes = Boxes {}
+  var kept = KeptPairs {}
   for at, row in rows {
-    invariant are_sound(boxes.pairs, microphones, collected.catalog)
-    invariant every pair in boxes.pairs {
+    invariant are_sound(kept.pairs, microphones, collected.catalog)
+    invariant every pair in kept.pairs {
       any source in rows { is_as_given(pair, source) }
     }
 
     invariant every i in 0..at {
       is_sold(rows[i], collected)
-        or any pair in boxes.pairs { joins(pair, rows[i].first, rows[i].second) }
+        or any pair in kept.pairs { joins(pair, rows[i].first, rows[i].second) }
     }
 
     if not collected.has_file_for(row.first) and not collected.has_file_for(row.second) { continue }
-    boxes.add(pair_of(row, stock, collected.catalog)) catch fault { fail Unkeepable { row, fault } }
+    kept.add(pair_of(row, stock, collected.catalog)) catch fault { fail Unkeepable { row, fault } }
   }
 
-  boxes.pairs
+  kept.pairs
 }
 
 fn pair_of(row: Row, stock: Map<Text, Calibration>, catalog: Catalog) -> Pair {
@@ -113,7 +113,7 @@ fn pair_of(row: Row, stock: Map<Text, Calibration>, catalog: Catalog) -> Pair {
 }
 
 // `partners` goes by serial key.
-type Boxes { pairs: List<Pair> = [], partners: Map<Text, Name> = Map() }
+type KeptPairs { pairs: List<Pair> = [], partners: Map<Text, Name> = Map() }
   claim are_disjoint(@pairs)
   claim every pair in @pairs {
     @partners.get(pair.first.serial.key) == pair.second.serial
@@ -122,7 +122,7 @@ type Boxes { pairs: List<Pair> = [], partners: Map<Text, Name> = Map() }
 
   claim every key, _ in @partners { is_paired(key, @pairs) }
 
-fn Boxes.add(edit self, pair: Pair) {
+fn KeptPairs.add(edit self, pair: Pair) {
   proved require pair.first.serial.key != pair.second.serial.key
 
   // A new pair goes last, one that's already there stays as it is, and any other is refused.
