@@ -149,6 +149,8 @@ fn Batch.accept(edit self, file: Str, sheet: Sheet) {
 
 // Whether any measurement has this serial number, however damaged it is.
 pub spec fn Batch.was_given(self, serial: Name) -> Bool {
+  opaque  // Main's proof gets lost if it looks into every sheet's lines.
+
   any sheet in @sheets { names.serial_keys(sheet).has(serial.key) }
 }
 
@@ -170,4 +172,16 @@ pub fn Batch.microphones(self) -> List<Calibration> {
   claim every microphone in result { @was_given(microphone.serial) }
 
   @accepted.values().sorted_by(microphone => microphone.serial.key[..])
+}
+
+// Returns none if the microphone has no usable file.
+pub fn Batch.microphone(self, serial: Name) -> read Calibration? {
+  from self
+
+  claim if result is some(found) { found.serial.key == serial.key and @microphones().has(found) }
+  claim every microphone in @microphones() {
+    if microphone.serial.key == serial.key { result == microphone }
+  }
+
+  @accepted.get(serial.key)
 }

@@ -36,10 +36,7 @@ pub Unkeepable is Shown {
 }
 
 // A listed pair that can't be sold as a pair fails the run, since leaving it out would split it.
-pub fn kept_pairs(rows: [Row], microphones: [Calibration], collected: Batch) -> List<Pair> {
-  proved require calibration.have_distinct_serials(microphones)
-  proved require every microphone in microphones { collected.was_given(microphone.serial) }
-
+pub fn kept_pairs(rows: [Row], collected: Batch) -> List<Pair> {
   // A row is only skipped if no measurement has either serial number. Otherwise they stay a pair.
   claim if succeeds {
     every row in rows {
@@ -61,20 +58,19 @@ pub fn kept_pairs(rows: [Row], microphones: [Calibration], collected: Batch) -> 
 
   // Keeping never sells a microphone twice, or two that don't match.
   claim if succeeds {
-    are_disjoint(result) and are_sound(result, microphones, collected.catalog)
+    are_disjoint(result) and are_sound(result, collected.microphones(), collected.catalog)
   }
 
   // Rows are never refused if each is sold or a good pair, and none gives a second partner.
   claim if every row in rows {
-    is_sold(row, collected) or is_good(row, rows, microphones, collected.catalog)
+    is_sold(row, collected) or is_good(row, rows, collected.microphones(), collected.catalog)
   } {
     succeeds
   }
 
-  stock = Map.of(microphones, microphone => (microphone.serial.key, microphone))
   var kept = KeptPairs {}
   for at, row in rows {
-    invariant are_sound(kept.pairs, microphones, collected.catalog)
+    invariant are_sound(kept.pairs, collected.microphones(), collected.catalog)
     invariant every pair in kept.pairs {
       any source in rows { is_as_given(pair, source) }
     }
@@ -85,28 +81,33 @@ pub fn kept_pairs(rows: [Row], microphones: [Calibration], collected: Batch) -> 
     }
 
     if not collected.has_file_for(row.first) and not collected.has_file_for(row.second) { continue }
-    kept.add(pair_of(row, stock, collected.catalog)) catch fault { fail Unkeepable { row, fault } }
+    kept.add(pair_of(row, collected)) catch fault { fail Unkeepable { row, fault } }
   }
 
   kept.pairs
 }
 
-fn pair_of(row: Row, stock: Map<Text, Calibration>, catalog: Catalog) -> Pair {
+fn pair_of(row: Row, collected: Batch) -> Pair {
   claim succeeds
-    == (stock.get(row.first.key) is some(first)
-      and stock.get(row.second.key) is some(second)
-      and could_be_picked(first, second, catalog))
+    == (collected.microphone(row.first) is some(first)
+      and collected.microphone(row.second) is some(second)
+      and could_be_picked(first, second, collected.catalog))
 
   claim if succeeds {
-    stock.get(row.first.key) == result.first and stock.get(row.second.key) == result.second
+    collected.microphone(row.first) == result.first
+      and collected.microphone(row.second) == result.second
   }
 
-  if not stock.has(row.first.key) and not stock.has(row.second.key) { fail Fault.neither_usable }
-  first = stock.get(row.first.key) else fail Fault.half_missing(row.first)
-  second = stock.get(row.second.key) else fail Fault.half_missing(row.second)
+  (first, second) = match (collected.microphone(row.first), collected.microphone(row.second)) {
+    (some(first), some(second)) => (first, second)
+    (none, some(_)) => fail Fault.half_missing(row.first)
+    (some(_), none) => fail Fault.half_missing(row.second)
+    (none, none) => fail Fault.neither_usable
+  }
+
   if first.serial.key == second.serial.key { fail Fault.with_itself }
   if first.model != second.model { fail Fault.two_models }
-  criteria = catalog.entries.first_where(entry => entry.model_name() == first.model)
+  criteria = collected.catalog.entries.first_where(entry => entry.model_name() == first.model)
     else panic("every microphone's model is in the catalog")
   if not is_match(first, second, criteria) { fail Fault.out_of_limits }
   Pair { first, second, margin: margin_of(first, second, criteria) }

@@ -26,7 +26,7 @@ fn kept_of(rows: Str, other_files: [Text] = []) -> List<Pair> {
   }
 
   for text in other_files { collected.add_measurement("other", Sheet(text)) }
-  kept_pairs(pairs_list.read("old.csv", "first,second\n{rows}"), collected.microphones(), collected)
+  kept_pairs(pairs_list.read("old.csv", "first,second\n{rows}"), collected)
 }
 
 fn serials_of(rows: Str) -> List<Text> {

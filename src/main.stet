@@ -40,15 +40,11 @@ Options is cli.Cli {
 claim before save_results(_, files) {
   last read_batch returned collected
     and last read_lists returned listed
-    and last keeping.kept_pairs(rows, stock, source) returned found
-    and last pairing.pick_by_model(microphones, used, kept) returned groups
-    and rows == listed
-    and stock == microphones
-    and source.catalog == used
-    and kept == found
-    and microphones == collected.microphones()
-    and used == collected.catalog
-    and files == report.files(collected, microphones, groups)
+    and last keeping.kept_pairs returned kept
+    and last pairing.pick_by_model returned groups
+    and kept == keeping.kept_pairs(listed, collected)
+    and groups == pairing.pick_by_model(collected.microphones(), collected.catalog, kept)
+    and files == report.files(collected, collected.microphones(), groups)
 }
 
 // No listed pair is split or forgotten: if any measurement has one of its serial numbers,
@@ -241,9 +237,9 @@ fn main() -> u8 {
     }
   }
 
-  microphones = collected.microphones()
-  kept = keeping.kept_pairs(listed, microphones, collected) catch e { return complain(2, "{e}") }
+  kept = keeping.kept_pairs(listed, collected) catch e { return complain(2, "{e}") }
 
+  microphones = collected.microphones()
   groups = pairing.pick_by_model(microphones, collected.catalog, kept)
   save_results(options.out.path(), report.files(collected, microphones, groups)) catch e {
     out = options.out.text()

@@ -162,8 +162,7 @@ fn groups_of(
 
   lines = keep.map(((first, second)) => "{first},{second}\n")
   listed = pairs_list.read("list", "first,second\n{lines.join("")}")
-  stock = collected.microphones()
-  pick_by_model(stock, catalog, keeping.kept_pairs(listed, stock, collected))
+  pick_by_model(collected.microphones(), catalog, keeping.kept_pairs(listed, collected))
 }
 
 const like_a = "Sensitivity: 1\n500 2000 2 10"
