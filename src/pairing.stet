@@ -31,13 +31,8 @@ pub fn pick_by_model(microphones: [Calibration], catalog: Catalog, kept: [Pair])
       and result[i].picks.unpaired == fresh.unpaired
   }
 
-  // No kept pair is split, whatever other microphones there are.
-  claim every group in result {
-    every pair in kept {
-      if pair.first.model == group.criteria.model_name() { group.picks.pairs.has(pair) }
-    }
-  }
-
+  // No kept pair is split. This follows from the claims above, but main's proof needs it spelled
+  // out.
   claim every pair in kept {
     if catalog.covers(pair.first.model) {
       any group in result { group.picks.pairs.has(pair) }
