@@ -68,11 +68,8 @@ pub fn from_tolerance(
   }
 
   bands = read_bands(sheet, columns)
-  frequencies(bands, points_per_octave).map(frequency => Point {
-    frequency,
-    limit: limit_at(bands, frequency) else panic("the bands leave no gaps"),
-    phase_limit: phase_limit_at(bands, frequency) else panic("the bands leave no gaps"),
-  })
+  frequencies(bands, points_per_octave)
+    .map(frequency => point_at(bands, frequency) else panic("the bands leave no gaps"))
 }
 
 spec fn has_tightest_limit(point: Point, bands: [Band]) -> Bool {
@@ -148,32 +145,21 @@ fn phase_limit_of(degrees: F64) -> PhaseLimit? {
   PhaseLimit.of(try Degrees.from_float(degrees, :floor))
 }
 
-fn limit_at(bands: [Band], frequency: Frequency) -> Limit? {
-  // The tolerance at a frequency is the tightest of the bands that include it.
-  claim every band in bands {
-    if band.low <= frequency <= band.high { result is some(limit) and limit <= band.limit }
-  }
-
-  claim if result is some(limit) {
-    any band in bands { band.low <= frequency <= band.high and limit == band.limit }
-  }
-
-  bands.filter(band => band.low <= frequency <= band.high).min_by(band => band.limit)?.limit
-}
-
-fn phase_limit_at(bands: [Band], frequency: Frequency) -> PhaseLimit? {
-  claim every band in bands {
-    if band.low <= frequency <= band.high { result is some(limit) and limit <= band.phase_limit }
-  }
-
-  claim if result is some(limit) {
-    any band in bands {
-      band.low <= frequency <= band.high and limit == band.phase_limit
-    }
+fn point_at(bands: [Band], frequency: Frequency) -> Point? {
+  // A frequency that any band includes gets the tightest limits of the bands that do.
+  claim (result is not none) == any band in bands { band.low <= frequency <= band.high }
+  claim if result is some(point) {
+    point.frequency == frequency
+      and has_tightest_limit(point, bands)
+      and has_tightest_phase_limit(point, bands)
   }
 
   around = bands.filter(band => band.low <= frequency <= band.high)
-  around.min_by(band => band.phase_limit)?.phase_limit
+  Point {
+    frequency,
+    limit: try around.min_by(band => band.limit)?.limit,
+    phase_limit: try around.min_by(band => band.phase_limit)?.phase_limit,
+  }
 }
 
 // From 1 kHz, this many octaves reach past either end of Frequency's range.
