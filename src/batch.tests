@@ -4,7 +4,7 @@ import ./model { Model }
 import ./header
 
 fn batch_of(files: [Str]) -> Batch {
-  var batch = Batch(Catalog.of_tolerance(grid.from_tolerance(Sheet("500 1000 1"), 1)))
+  var batch = Batch(Catalog.of_tolerance(grid.from_bands(Sheet("500 1000 1"), 1)))
   batch.add_correction(Sheet("Rig: East\n500 1\n1000 1"))
   for index, text in files { batch.add_measurement("file{index}", Sheet(text)) }
   batch

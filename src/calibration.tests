@@ -2,9 +2,9 @@ import ./header
 import ./model { Model }
 
 const octaves: Grid = [
-  grid.Point { frequency: 500, limit: 1 },
-  grid.Point { frequency: 1000, limit: 1 },
-  grid.Point { frequency: 2000, limit: 1 },
+  grid.Point { frequency: 500, level_limit: 1 },
+  grid.Point { frequency: 1000, level_limit: 1 },
+  grid.Point { frequency: 2000, level_limit: 1 },
 ]
 
 fn rigs() -> Corrections {

@@ -42,7 +42,7 @@ test "a measurement has to name just one model, which has a file" {
 }
 
 test "a tolerance ignores Model lines" {
-  points = grid.from_tolerance(Sheet("500 2000 1"), 1)
+  points = grid.from_bands(Sheet("500 2000 1"), 1)
   lines = each("", "Model: K9", "Model: K1\nModel: K2", "Model: K\t1")
   expect Catalog.of_tolerance(points).criteria_for(Sheet(lines)) == :tolerance(points)
 }

@@ -19,8 +19,8 @@ spec fn within_tolerance(a: Calibration, b: Calibration, points: Grid) -> Bool {
   every i, point in points {
     i < a.readings.size
       and i < b.readings.size
-      and a.readings[i].level.units - b.readings[i].level.units <= point.limit.units
-      and b.readings[i].level.units - a.readings[i].level.units <= point.limit.units
+      and a.readings[i].level.units - b.readings[i].level.units <= point.level_limit.units
+      and b.readings[i].level.units - a.readings[i].level.units <= point.level_limit.units
   }
 }
 
@@ -44,7 +44,7 @@ spec fn response_to_spare(a: Calibration, b: Calibration, model: Model, index: S
 
   aligned_a = level_at(a, index) - level_at(a, model.reference)
   aligned_b = level_at(b, index) - level_at(b, model.reference)
-  model.points[index].limit.units - (aligned_a - aligned_b).abs()
+  model.points[index].level_limit.units - (aligned_a - aligned_b).abs()
 }
 
 spec fn level_at(microphone: Calibration, index: Size) -> Int {
@@ -117,7 +117,7 @@ fn spare_at(
   offset: Decibels,
   index: Size,
 ) -> Decibels {
-  points[index].limit - (level_gap(a, b, index) - offset).abs()
+  points[index].level_limit - (level_gap(a, b, index) - offset).abs()
 }
 
 fn levels_match(a: Calibration, b: Calibration, points: Grid, offset: Decibels) -> Bool {

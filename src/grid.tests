@@ -1,6 +1,6 @@
 fn points(text: Str, per_octave: PointsPerOctave = 1) -> List<(Hertz, Decibels)> {
-  from_tolerance(Sheet(text, allow_dates: false), per_octave)
-    .map(point => (point.frequency, point.limit))
+  from_bands(Sheet(text, allow_dates: false), per_octave)
+    .map(point => (point.frequency, point.level_limit))
 }
 
 test "the grid has the octaves and the bands' edges, where the tighter band counts" {
@@ -25,18 +25,18 @@ test "the widest grid rises from one end to the other" {
 }
 
 test "a mistake in the bands is refused" {
-  expect points("# nothing yet") fails BadTolerance.no_bands
+  expect points("# nothing yet") fails BadBands.no_bands
   expect points(
     each("2O 100 1\n100 200 1", "20 100", "20 100 -0.0001", "0 100 1", "20 100 1 1")
-  ) fails BadTolerance.not_a_band(1, :without_phase)
-  expect points(each("100 100 1", "20 10.000 1")) fails BadTolerance.backward(1)
-  expect points(each("20 100 1\n101 200 1", "20 100 1\n99 200 1")) fails BadTolerance.gap(2)
+  ) fails BadBands.not_a_band(1, :level)
+  expect points(each("100 100 1", "20 10.000 1")) fails BadBands.backward(1)
+  expect points(each("20 100 1\n101 200 1", "20 100 1\n99 200 1")) fails BadBands.gap(2)
 }
 
 test "any band is read exactly, and a fourth decimal never loosens it" (
   a: Frequency,
   b: Frequency,
-  limit: Limit,
+  limit: LevelLimit,
 ) {
   if a == b { return }
   grid = points("{min(a, b)} {max(a, b)} {limit}{each("", "9")}")
@@ -51,8 +51,8 @@ test "whichever cell of whichever band is blank, the tolerance is refused" {
 }
 
 fn points_with_phase(text: Str) -> List<(Hertz, Decibels, Degrees)> {
-  from_tolerance(Sheet(text, allow_dates: false), 1, :with_phase)
-    .map(point => (point.frequency, point.limit, point.phase_limit))
+  from_bands(Sheet(text, allow_dates: false), 1, :level_and_phase)
+    .map(point => (point.frequency, point.level_limit, point.phase_limit))
 }
 
 test "on a shared edge the tighter limit counts, for dB and degrees separately" {
@@ -68,7 +68,7 @@ test "where bands have a phase limit, each needs one, from 0 to 180 degrees" {
   expect points_with_phase("20,21,1,0\n21,22,1,180") == [(20, 1, 0), (21, 1, 0), (22, 1, 180)]
   expect points_with_phase(
     "20 100 1 10\n100 200 1 {each("", "-0.0001", "180.001", "10 10")}"
-  ) fails BadTolerance.not_a_band(2, :with_phase)
+  ) fails BadBands.not_a_band(2, :level_and_phase)
 }
 
 test "whichever cell of a band with phase is blank, it's refused" {

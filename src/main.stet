@@ -88,20 +88,20 @@ fn files_in(named: [cli.File]) -> List<Path> {
 
 fn read_tolerance(file: cli.File, points_per_octave: grid.PointsPerOctave) -> Catalog {
   // The grid is the one that the tolerance file and the options ask for.
-  claim before grid.from_tolerance(bands, per_octave, columns) {
+  claim before grid.from_bands(bands, per_octave, kind) {
     last io.read(path, _) returned contents
       and path == file.path()
       and bands == Sheet(contents, allow_dates: false)
       and per_octave == points_per_octave
-      and columns == :without_phase
+      and kind == :level
   }
 
   claim if succeeds {
-    last grid.from_tolerance returned made and result.entries == [:tolerance(made)]
+    last grid.from_bands returned made and result.entries == [:tolerance(made)]
   }
 
   tolerance = Sheet(io.read(file.path()), allow_dates: false)
-  points = grid.from_tolerance(tolerance, points_per_octave) catch e {
+  points = grid.from_bands(tolerance, points_per_octave) catch e {
     fail BadInput { message: "{file.text()}: {e}" }
   }
 

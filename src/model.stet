@@ -1,6 +1,6 @@
 // What a model's data sheet promises of a pair.
 import ./curve { Frequency }
-import ./grid { Grid, Limit, PointsPerOctave }
+import ./grid { Grid, LevelLimit, PointsPerOctave }
 import ./header
 import ./names { Name }
 import ./sensitivity
@@ -11,7 +11,7 @@ pub const reference_frequency: Frequency = 1000
 
 pub type Model {
   pub readonly name: Name,
-  pub readonly sensitivity: Limit,
+  pub readonly sensitivity: LevelLimit,
   pub readonly points: Grid,
   pub readonly reference: Size,  // Which of the points is at the reference frequency.
 }
@@ -30,19 +30,19 @@ pub fn Model.read(sheet: Sheet, points_per_octave: PointsPerOctave) -> Model {
   claim if succeeds {
     result.name == names.required_name(sheet, :model)
       and result.sensitivity == sensitivity.read(sheet)
-      and result.points == grid.from_tolerance(tolerance_in(sheet), points_per_octave, :with_phase)
+      and result.points == grid.from_bands(bands_in(sheet), points_per_octave, :level_and_phase)
   }
 
   name = names.required_name(sheet, :model)
   sensitivity_limit = sensitivity.read(sheet)
-  points = grid.from_tolerance(tolerance_in(sheet), points_per_octave, :with_phase)
+  points = grid.from_bands(bands_in(sheet), points_per_octave, :level_and_phase)
   reference = points.find_where(point => point.frequency == reference_frequency)
     else fail NoReference {}
   Model { name, sensitivity: sensitivity_limit, points, reference }
 }
 
 // Any other header line stays, and is refused as it is in a tolerance.
-fn tolerance_in(sheet: Sheet) -> Sheet {
+fn bands_in(sheet: Sheet) -> Sheet {
   claim result.body == sheet.body
 
   Sheet { ..sheet, header: sheet.header.filter(line => not is_model_header(line)) }

@@ -1,4 +1,4 @@
-import ./grid { BadTolerance }
+import ./grid { BadBands }
 import ./header { BadHeader }
 
 fn model_in(text: Str, per_octave: PointsPerOctave = 1) -> Model {
@@ -7,12 +7,12 @@ fn model_in(text: Str, per_octave: PointsPerOctave = 1) -> Model {
 
 const band = "500 2000 0.5 10"
 
-fn sensitivity_in(lines: Str) -> Limit { model_in("Model: K1\n{lines}\n{band}").sensitivity }
+fn sensitivity_in(lines: Str) -> LevelLimit { model_in("Model: K1\n{lines}\n{band}").sensitivity }
 
 test "a model has a name, a limit on sensitivity and a grid of its own" {
   model = model_in("Model: K1\nSensitivity: 1,0\n250 500 1 20\n500 2000 0,5 10")
   expect model.name.text == "K1" and model.sensitivity == 1 and model.reference == 2
-  expect model.points.map(point => "{point.limit} {point.phase_limit}")
+  expect model.points.map(point => "{point.level_limit} {point.phase_limit}")
     == ["1.000 20.000", "0.500 10.000", "0.500 10.000", "0.500 10.000"]
 }
 
@@ -27,7 +27,7 @@ test "sensitivity is found however its line is written" {
   expect sensitivity_in("{label}{each("1.5", "1,5")}{unit}{each("", ",,", ";;")}") == 1.5
 }
 
-test "any sensitivity is read exactly, and a fourth decimal never loosens it" (limit: Limit) {
+test "any sensitivity is read exactly, and a fourth decimal never loosens it" (limit: LevelLimit) {
   expect sensitivity_in("Sensitivity: {limit}{each("", "9")}") == limit
 }
 
@@ -51,7 +51,7 @@ test "each header line is needed, and may be repeated but not contradicted" {
 test "a mistyped first band doesn't pass for a header line, though comments may stand there" {
   expect sensitivity_in("# From the data sheet\nSensitivity: 1") == 1
   line = each("2O 500 1 10", "Rig: E", "20 500 1", "08 01 2027")
-  expect sensitivity_in("Sensitivity: 1\n{line}") fails BadTolerance.not_a_band(3, :with_phase)
+  expect sensitivity_in("Sensitivity: 1\n{line}") fails BadBands.not_a_band(3, :level_and_phase)
 }
 
 test "the bands have to include 1000 Hz, if only at an edge" {

@@ -11,7 +11,7 @@ import ./sheet { Sheet }
 // Each microphone is given as its levels at 500 Hz, where 1 dB is allowed, and 1 kHz, where 0.5 is.
 // Its serial number is its position.
 fn batch_of(levels: [(Decibels, Decibels)]) -> Batch {
-  points = grid.from_tolerance(Sheet("500 700 1\n700 1000 0.5"), 1)
+  points = grid.from_bands(Sheet("500 700 1\n700 1000 0.5"), 1)
   var collected = Batch(Catalog.of_tolerance(points))
   for index, (low, high) in levels {
     text = "Serial: {index}\nCorrected: yes\n500 {low} 0\n700 0 0\n1000 {high} 0"
@@ -192,7 +192,7 @@ type MixedBatch = List<(Bool, Quarters, Quarters)> where it.size <= 12
 
 test "one model's limits and microphones never change another's curves or pairs" (
   mixed: MixedBatch,
-  sensitivity: grid.Limit,
+  sensitivity: grid.LevelLimit,
   phase_limit: grid.PhaseLimit,
 ) {
   microphones = mixed.map(((is_a, level, phase)) => {

@@ -126,7 +126,7 @@ test "whatever the notes are, each line gives its row or the list is refused" (l
 
 // Any serial number that a run accepts has to be found again in the list that the run writes.
 fn expect_read_back(serial: Str) {
-  var collected = Batch(Catalog.of_tolerance(grid.from_tolerance(Sheet("500 1000 1"), 1)))
+  var collected = Batch(Catalog.of_tolerance(grid.from_bands(Sheet("500 1000 1"), 1)))
   for name in [serial, "partner"] {
     collected.add_measurement("file", Sheet("Serial: {name}\nCorrected\n500 0 0\n1000 0 0"))
   }
