@@ -1,13 +1,9 @@
 import ./curve
-import ./grid
-import ./model { Model }
+import ./fixtures { batch_from, model_file, models_catalog, tolerance_catalog }
 import ./header
 
-fn batch_of(files: [Str]) -> Batch {
-  var batch = Batch(Catalog.of_tolerance(grid.from_bands(Sheet("500 1000 1"), 1)))
-  batch.add_correction(Sheet("Rig: East\n500 1\n1000 1"))
-  for index, text in files { batch.add_measurement("file{index}", Sheet(text)) }
-  batch
+fn batch_of(files: [Text]) -> Batch {
+  batch_from(tolerance_catalog("500 1000 1"), files, ["Rig: East\n500 1\n1000 1"])
 }
 
 fn good(serial: Str) -> Text { "Serial: {serial}\nRig: East\n500 0 0\n1000 0 0" }
@@ -60,14 +56,14 @@ test "whatever else a file has, its Serial line puts just that microphone in dou
 ) {
   var texts: List<Text> = [good("A"), good("B")]
   texts.insert(each(0..=2), "{lines_from(above)}\nSerial: A\n{lines_from(below)}")
-  batch = batch_of(texts.map(text => text[..]))
+  batch = batch_of(texts)
   expect batch.file_names() == ["B.txt"] and batch.set_aside.size == 2
 }
 
 test "two measurements that are joined in one file put both microphones in doubt" {
   var texts: List<Text> = [good("A"), good("B")]
   texts.insert(each(0..=2), "{good("A")}\n{good("B")}")
-  batch = batch_of(texts.map(text => text[..]))
+  batch = batch_of(texts)
   expect batch.file_names() == [] and batch.set_aside.size == 3
 }
 
@@ -126,7 +122,7 @@ test "a batch has the good files whose serial number no other has, each with its
     }
   }
 
-  batch = batch_of(texts.map(text => text[..]))
+  batch = batch_of(texts)
   expect batch.microphones().map(each => (each.serial.text, curve.Decibels(each.readings[0].level)))
     == expected.sorted_by(each => each.0[..])
   expect Set.of(batch.set_aside.map(entry => entry.file)).size == files.size - expected.size
@@ -145,7 +141,7 @@ test "whatever follows a serial number, both of that microphone's files are set 
   var texts: List<Text> = [good("A"), good("B")]
   at = each(0, 2)
   texts.insert(at, noted)
-  batch = batch_of(texts.map(text => text[..]))
+  batch = batch_of(texts)
   expect batch.file_names() == ["B.txt"] and batch.set_aside.size == 2
   expect batch.set_aside.any(
     entry => entry.file == "file{at}" and entry.reason.contains("one word")
@@ -178,13 +174,8 @@ test "a stray CR in a note doesn't hide the serial number before it" {
 
 // K1's grid ends at 1 kHz, as rig East's correction does, and K2's goes on to 2 kHz.
 fn batch_of_models(files: [Text]) -> Batch {
-  var catalog = Catalog()
-  catalog.add(Model.read(Sheet("Model: K1\nSensitivity: 1\n500 1000 1 10"), 1))
-  catalog.add(Model.read(Sheet("Model: K2\nSensitivity: 1\n500 2000 1 10"), 1))
-  var batch = Batch(catalog)
-  batch.add_correction(Sheet("Rig: East\nModel: 4191\n500 1\n1000 1"))
-  for index, text in files { batch.add_measurement("file{index}", Sheet(text)) }
-  batch
+  models = models_catalog([model_file("K1", "500 1000 1 10"), model_file("K2", "500 2000 1 10")])
+  batch_from(models, files, ["Rig: East\nModel: 4191\n500 1\n1000 1"])
 }
 
 test "a curve and its rig's correction need only reach their own model's grid" {

@@ -1,5 +1,5 @@
+import ./fixtures { model_file, model_from }
 import ./header
-import ./model { Model }
 
 const octaves: Grid = [
   grid.Point { frequency: 500, level_limit: 1 },
@@ -103,9 +103,7 @@ test "no name makes a calibration file lose its mark, or its microphone" (
   expect calibrated(first) == first
 }
 
-fn model_called(name: Str) -> Criteria {
-  :model(Model.read(Sheet("Model: {name}\nSensitivity: 1\n1000 2000 1 10"), 1))
-}
+fn model_called(name: Str) -> Criteria { :model(model_from(model_file(name, "1000 2000 1 10"))) }
 
 test "a model's calibration file has its name and its grid, and the real levels" {
   expect calibrated("Serial: A1\nModel: K1\nRig: West\n{sweep}", model_called("k1")) == """

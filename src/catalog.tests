@@ -1,10 +1,7 @@
-fn catalog_of(names: [Str]) -> Catalog {
-  var catalog = Catalog()
-  for name in names {
-    catalog.add(Model.read(Sheet("Model: {name}\nSensitivity: 1\n500 2000 1 10"), 1))
-  }
+import ./fixtures { limits_sheet, model_file, models_catalog }
 
-  catalog
+fn catalog_of(names: [Str]) -> Catalog {
+  models_catalog(names.map(name => model_file(name, "500 2000 1 10")))
 }
 
 fn model_for(lines: Str) -> Text? {
@@ -42,7 +39,7 @@ test "a measurement has to name just one model, which has a file" {
 }
 
 test "a tolerance ignores Model lines" {
-  points = grid.from_bands(Sheet("500 2000 1"), 1)
+  points = grid.from_bands(limits_sheet("500 2000 1"), 1)
   lines = each("", "Model: K9", "Model: K1\nModel: K2", "Model: K\t1")
   expect Catalog.of_tolerance(points).criteria_for(Sheet(lines)) == :tolerance(points)
 }

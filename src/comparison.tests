@@ -1,10 +1,11 @@
 import ./calibration { Measurement }
 import ./curve { Phase }
+import ./fixtures { model_file, model_from }
 import ./sheet { Sheet }
 
 // At 500, 1000 and 2000 Hz, this allows 0.5, 0.5 and 0.8 dB, and 20, 5 and 5 degrees.
 fn k1() -> Model {
-  Model.read(Sheet("Model: K1\nSensitivity: 1\n500 1000 0.5 20\n1000 2000 0.8 5"), 1)
+  model_from(model_file("K1", "500 1000 0.5 20\n1000 2000 0.8 5"))
 }
 
 fn microphone(levels: [Decibels], phases: [Degrees] = [0, 0, 0]) -> Calibration {

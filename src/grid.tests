@@ -1,6 +1,7 @@
+import ./fixtures { limits_sheet }
+
 fn points(text: Str, per_octave: PointsPerOctave = 1) -> List<(Hertz, Decibels)> {
-  from_bands(Sheet(text, allow_dates: false), per_octave)
-    .map(point => (point.frequency, point.level_limit))
+  from_bands(limits_sheet(text), per_octave).map(point => (point.frequency, point.level_limit))
 }
 
 test "the grid has the octaves and the bands' edges, where the tighter band counts" {
@@ -51,7 +52,7 @@ test "whichever cell of whichever band is blank, the tolerance is refused" {
 }
 
 fn points_with_phase(text: Str) -> List<(Hertz, Decibels, Degrees)> {
-  from_bands(Sheet(text, allow_dates: false), 1, :level_and_phase)
+  from_bands(limits_sheet(text), 1, :level_and_phase)
     .map(point => (point.frequency, point.level_limit, point.phase_limit))
 }
 

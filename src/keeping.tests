@@ -1,6 +1,5 @@
 import ./comparison { Margin }
-import ./model { Model }
-import ./sheet { Sheet }
+import ./fixtures { batch_from, model_file, models_catalog }
 
 // Each microphone has its serial number, its model, and its level and phase at 1000 and 2000 Hz.
 const stock = [
@@ -16,16 +15,13 @@ const stock = [
 ]
 
 fn kept_of(rows: Str, other_files: [Text] = []) -> List<Pair> {
-  var catalog = Catalog()
-  catalog.add(Model.read(Sheet("Model: A\nSensitivity: 1\n1000 2000 0.5 10"), 1))
-  catalog.add(Model.read(Sheet("Model: B\nSensitivity: 2\n1000 2000 0.5 10"), 1))
-  var collected = Batch(catalog)
-  for (serial, model, low, high) in stock {
-    text = "Serial: {serial}\nModel: {model}\nCorrected\n1000 {low}\n2000 {high}"
-    collected.add_measurement("file", Sheet(text))
-  }
+  band = "1000 2000 0.5 10"
+  models = models_catalog([model_file("A", band), model_file("B", band, sensitivity: "2")])
+  files = stock.map(((serial, model, low, high)) => {
+    "Serial: {serial}\nModel: {model}\nCorrected\n1000 {low}\n2000 {high}"
+  })
 
-  for text in other_files { collected.add_measurement("other", Sheet(text)) }
+  collected = batch_from(models, files + other_files)
   kept_pairs(pairs_list.read("old.csv", "first,second\n{rows}"), collected)
 }
 

@@ -63,10 +63,6 @@ pub fn stock_of(microphones: [(Str, Str)]) -> Inputs {
   Inputs { tolerance: "500 2000 1\n", measurements: flat_at(microphones) }
 }
 
-pub fn model_file(name: Str, bands: Str = "500 2000 0.5 10", sensitivity: Str = "1") -> Text {
-  "Model: {name}\nSensitivity: {sensitivity}\n{bands}\n"
-}
-
 pub const heading = "first,second,margin_db,margin_at_hz\n"
 
 pub fn failure(exit_code: Int, message: Str) -> CommandResult {

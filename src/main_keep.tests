@@ -1,8 +1,9 @@
 // Runs of main with --keep.
 import server/scenarios { CommandResult, read_file, run_command, write_file }
+import ./fixtures { model_file }
 import ./main {
-  Inputs, by_model, by_octaves, by_tolerance, failure, flat_at, heading, model_file, stock_of,
-  two_rigs, with_inputs, write_folder,
+  Inputs, by_model, by_octaves, by_tolerance, failure, flat_at, heading, stock_of, two_rigs,
+  with_inputs, write_folder,
 }
 
 // Each of these only matches its neighbors.

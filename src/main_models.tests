@@ -1,8 +1,8 @@
 // Runs of main with --models.
 import server/scenarios { CommandResult, read_file, run_command, write_file }
+import ./fixtures { model_file }
 import ./main {
-  Inputs, by_model, by_tolerance, failure, flat_under, model_file, rig_e, setting_aside,
-  with_inputs,
+  Inputs, by_model, by_tolerance, failure, flat_under, rig_e, setting_aside, with_inputs,
 }
 
 test "each model is paired by itself, unless the run has a tolerance" with scenarios {

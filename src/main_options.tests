@@ -1,6 +1,7 @@
 // Runs of main that are given wrong options, or the wrong files.
 import server/scenarios { read_file, run_command, write_file }
-import ./main { Inputs, by_octaves, failure, flat_under, model_file, two_rigs, with_inputs }
+import ./fixtures { model_file }
+import ./main { Inputs, by_octaves, failure, flat_under, two_rigs, with_inputs }
 
 test "a mistake in the setup stops the run before it writes" with scenarios {
   with_inputs(two_rigs, () => {

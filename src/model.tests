@@ -1,8 +1,9 @@
+import ./fixtures { limits_sheet }
 import ./grid { BadBands }
 import ./header { BadHeader }
 
 fn model_in(text: Str, per_octave: PointsPerOctave = 1) -> Model {
-  Model.read(Sheet(text, allow_dates: false), per_octave)
+  Model.read(limits_sheet(text), per_octave)
 }
 
 const band = "500 2000 0.5 10"

@@ -1,24 +1,20 @@
 import random
 import ./batch { Batch }
-import ./catalog { Catalog }
 import ./curve { Decibels }
+import ./fixtures { batch_from, models_catalog, tolerance_catalog }
 import ./grid
 import ./keeping
-import ./model { Model }
 import ./pairs_list
-import ./sheet { Sheet }
 
 // Each microphone is given as its levels at 500 Hz, where 1 dB is allowed, and 1 kHz, where 0.5 is.
 // Its serial number is its position.
 fn batch_of(levels: [(Decibels, Decibels)]) -> Batch {
-  points = grid.from_bands(Sheet("500 700 1\n700 1000 0.5"), 1)
-  var collected = Batch(Catalog.of_tolerance(points))
-  for index, (low, high) in levels {
-    text = "Serial: {index}\nCorrected: yes\n500 {low} 0\n700 0 0\n1000 {high} 0"
-    collected.add_measurement("file", Sheet(text))
-  }
+  files = List.filled_by(levels.size, index => {
+    (low, high) = levels[index]
+    "Serial: {index}\nCorrected: yes\n500 {low} 0\n700 0 0\n1000 {high} 0"
+  })
 
-  collected
+  batch_from(tolerance_catalog("500 700 1\n700 1000 0.5"), files)
 }
 
 fn picks_of(levels: [(Decibels, Decibels)]) -> Picks {
@@ -151,15 +147,13 @@ fn groups_of(
   limits_of_b: Str,
   keep: [(Int, Int)] = [],
 ) -> List<Group> {
-  var catalog = Catalog()
-  catalog.add(Model.read(Sheet("Model: B\n{limits_of_b}"), 1))
-  catalog.add(Model.read(Sheet("Model: A\nSensitivity: 1\n500 2000 2 10"), 1))
-  var collected = Batch(catalog)
-  for index, (model, level, phase) in microphones {
-    rows = "250 {level} {phase}\n4000 {level} {phase}"
-    collected.add_measurement("file", Sheet("Serial: {index}\nModel: {model}\nCorrected\n{rows}"))
-  }
+  catalog = models_catalog(["Model: B\n{limits_of_b}", "Model: A\n{like_a}"])
+  files = List.filled_by(microphones.size, index => {
+    (model, level, phase) = microphones[index]
+    "Serial: {index}\nModel: {model}\nCorrected\n250 {level} {phase}\n4000 {level} {phase}"
+  })
 
+  collected = batch_from(catalog, files)
   lines = keep.map(((first, second)) => "{first},{second}\n")
   listed = pairs_list.read("list", "first,second\n{lines.join("")}")
   pick_by_model(collected.microphones(), catalog, keeping.kept_pairs(listed, collected))

@@ -1,9 +1,6 @@
-import ./batch { Batch }
-import ./catalog { Catalog }
-import ./grid
+import ./fixtures { batch_from, tolerance_catalog }
 import ./pairing
 import ./report
-import ./sheet { Sheet }
 
 fn keys_in(contents: [u8]) -> List<Text> {
   read("list", contents).map(row => "{row.first.key} {row.second.key}")
@@ -126,11 +123,8 @@ test "whatever the notes are, each line gives its row or the list is refused" (l
 
 // Any serial number that a run accepts has to be found again in the list that the run writes.
 fn expect_read_back(serial: Str) {
-  var collected = Batch(Catalog.of_tolerance(grid.from_bands(Sheet("500 1000 1"), 1)))
-  for name in [serial, "partner"] {
-    collected.add_measurement("file", Sheet("Serial: {name}\nCorrected\n500 0 0\n1000 0 0"))
-  }
-
+  files = [serial, "partner"].map(name => "Serial: {name}\nCorrected\n500 0 0\n1000 0 0")
+  collected = batch_from(tolerance_catalog("500 1000 1"), files)
   microphones = collected.microphones()
   groups = pairing.pick_by_model(microphones, collected.catalog, kept: [])
   written = report.files(collected, microphones, groups)[microphones.size]

@@ -1,21 +1,15 @@
-import ./catalog { Catalog }
-import ./model { Model }
-import ./sheet { Sheet }
+import ./fixtures { batch_from, model_file, models_catalog }
 
 // Returns the summary, the pairs and the unpaired. Each microphone is given as its model and its
 // level and phase at 1000 Hz and 2000 Hz, and its serial number is its position.
 fn report_on(models: [Str], microphones: [(Str, Str, Str)]) -> (Text, Text, Text) {
-  var catalog = Catalog()
-  for name in models {
-    catalog.add(Model.read(Sheet("Model: {name}\nSensitivity: 1\n1000 2000 0.5 10"), 1))
-  }
+  catalog = models_catalog(models.map(name => model_file(name, "1000 2000 0.5 10")))
+  measurements = List.filled_by(microphones.size, index => {
+    (model, low, high) = microphones[index]
+    "Serial: {index}\nModel: {model}\nCorrected\n1000 {low}\n2000 {high}"
+  })
 
-  var collected = Batch(catalog)
-  for index, (model, low, high) in microphones {
-    text = "Serial: {index}\nModel: {model}\nCorrected\n1000 {low}\n2000 {high}"
-    collected.add_measurement("file", Sheet(text))
-  }
-
+  collected = batch_from(catalog, measurements)
   groups = pairing.pick_by_model(collected.microphones(), catalog, kept: [])
   (summary(collected, groups), pairs_table(groups), unpaired_table(groups))
 }
