@@ -50,6 +50,10 @@ test "one word with a full stop is no mark, and only another line's yes settles 
   expect mark_in("{line}\nCorrected: yes") and mark_in("Korrigeret\n{line}")
 }
 
+test "without a full stop the word is a mark, whatever the line above it says" {
+  expect mark_in("# These levels have not been\n# corrected")
+}
+
 test "every other mark may have a full stop" {
   expect mark_in(
     each("Already corrected.", "Allerede korrigeret.", "Corrected: yes.", "Korrigeret.: ja")
@@ -293,5 +297,5 @@ test "a word for calibrated is an ordinary line with another answer, or in a lon
     expect not mark_in("{name}: {answer}")
   }
 
-  expect not mark_in("Last {name}: 2026-12-01\nNot {name}\nRig {name}: yes")
+  expect not mark_in("Last {name}: 2026-12-01\nNot {name}\nRig {name}: yes\n{name} by Søren")
 }

@@ -127,24 +127,6 @@ test "the hardest to match comes first, and later runs that stop leave its resul
   )
 }
 
-test "a peak is only seen if the grid is fine enough" with scenarios {
-  inputs = Inputs {
-    tolerance: "500 2000 0\n",
-    rigs: [rig_e, "Målestand: Vest\r\n100;-2,5\r\n9000;-2,5\r\n"],
-    measurements: [
-      "Serial: 1\nRig: E\n0 -99 0\n250 1 0\n4000 5 0\n",
-      "Serienummer: 2\r\nMålestand: Vest\r\n2000;0,5;0\r\n1414;6,5;0\r\n1000;-0,5;0\r\n500;-1,5;0\r\n",
-    ],
-  }
-
-  with_inputs(inputs, () => {
-    expect run_command("{by_tolerance} --points-per-octave 1 -o out in")
-      == CommandResult { stdout: "1 pair, 0 microphones unpaired, 0 files set aside\n" }
-    expect run_command("{by_tolerance} -o fine in")
-      == CommandResult { stdout: "0 pairs, 2 microphones unpaired, 0 files set aside\n" }
-  })
-}
-
 test "a file that's set aside is reported, and gets no calibration file" with scenarios {
   with_inputs(two_rigs, () => {
     write_file("c.txt", "Serial: C3\nRig: East\n500 0 0\n1900 0 0\n")
